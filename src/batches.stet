@@ -1,0 +1,36 @@
+// Decides when a batch is ready, and how large it is.
+
+pub type Threshold = Size where it >= 1, "has to be at least 1"
+pub type MaxWait = Duration where it >= 0s, "can't be negative"
+
+// What operators tune.
+pub data Policy { threshold: Threshold, max_wait: MaxWait }
+
+// The messages that are queued. There's at least one, or there would be no oldest.
+pub data Backlog { size: Size, oldest_wait: Duration } where size >= 1
+
+// Returns how many of the oldest messages to post now, which is 0 to hold them all back.
+pub fn Policy.batch_size(self, backlog: Backlog, credit: Size) -> Size {
+  claim result <= credit and result <= backlog.size
+
+  // A small batch is a timed flush.
+  claim if 0 < result < @threshold { backlog.oldest_wait >= @max_wait }
+
+  // Neither a full batch nor an overdue message is held back.
+  claim if backlog.size >= @threshold and credit >= @threshold { result >= @threshold }
+  claim if backlog.oldest_wait >= @max_wait and credit > 0 { result > 0 }
+
+  // A batch doesn't leave behind a message that it had credit for.
+  claim result == 0 or result == credit or result == backlog.size
+
+  size = min(backlog.size, credit)
+  if size >= @threshold or backlog.oldest_wait >= @max_wait { size } else { 0 }
+}
+
+// Returns how long it is until the oldest message is overdue, or none if it already is.
+pub fn Policy.time_until_flush(self, backlog: Backlog) -> Duration? {
+  claim (result is none) == (backlog.oldest_wait >= @max_wait)
+  claim if result is some(time) { time > 0s }
+
+  if backlog.oldest_wait >= @max_wait { none } else { @max_wait - backlog.oldest_wait }
+}

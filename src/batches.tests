@@ -1,0 +1,33 @@
+const policy = Policy { threshold: 4, max_wait: 100ms }
+
+fn backlog(size: Size, oldest_wait: Duration) -> Backlog { Backlog { size, oldest_wait } }
+
+test "a batch needs a threshold of both messages and credit" {
+  expect policy.batch_size(backlog(3, 0s), credit: 9) == 0
+  expect policy.batch_size(backlog(9, 0s), credit: 3) == 0
+  expect policy.batch_size(backlog(4, 0s), credit: 4) == 4
+}
+
+test "a batch is as large as the messages and the credit allow" {
+  expect policy.batch_size(backlog(6, 0s), credit: 9) == 6
+  expect policy.batch_size(backlog(9, 0s), credit: 6) == 6
+}
+
+test "a partial batch is flushed from the moment that the wait is over" {
+  expect policy.batch_size(backlog(2, 100ms - 1us), credit: 9) == 0
+  expect policy.batch_size(backlog(2, 100ms), credit: 9) == 2
+}
+
+test "even a flush stays within the credit" {
+  expect policy.batch_size(backlog(9, 24h), credit: 1) == 1
+  expect policy.batch_size(backlog(9, 24h), credit: 0) == 0
+}
+
+test "with no wait, a message goes out at once" {
+  expect Policy { ..policy, max_wait: 0s }.batch_size(backlog(1, 0s), credit: 9) == 1
+}
+
+test "the time until a flush counts down from the wait" {
+  expect policy.time_until_flush(backlog(1, 30ms)) == 70ms
+  expect policy.time_until_flush(backlog(1, 100ms)) is none
+}
