@@ -1,0 +1,64 @@
+// The ring between the sender and the consumer. One credit stands for one free slot.
+import ./wakeups
+
+pub type Message = List<u8>
+
+// The sender calls `credit`, `post` and `close`, and the consumer calls the rest.
+pub shared port Ring = RingBuffer { credit, post, close, receive, grant, is_finished }
+
+pub type RingBuffer {
+  slots: Size,
+  free: Size,
+  unread: Deque<Message> = Deque(),
+  received: Size = 0,  // The consumer has these, and hasn't granted their slots back yet.
+  is_closed: Bool = false,
+}
+  // Credit is never made up or lost, so the ring never overflows.
+  claim @free + @unread.size + @received == @slots
+
+// Returns an empty ring, all of whose slots are granted as credit.
+pub fn RingBuffer.new(slots: Size) -> RingBuffer {
+  claim result.credit() == slots
+
+  RingBuffer { slots, free: slots }
+}
+
+pub fn RingBuffer.credit(self) -> Size { @free }
+
+pub fn RingBuffer.post(edit self, take batch: List<Message>) {
+  require batch.size <= @free, not @is_closed
+  claim @unread.items() == old @unread.items() + old batch
+  claim @free == old @free - (old batch).size
+
+  @free -= batch.size
+  for message in take batch { @unread.push_back(message) }
+  wakeups.consumer.wake_all()
+}
+
+// Tells the consumer that nothing more will be posted.
+pub fn RingBuffer.close(edit self) {
+  claim @unread == old @unread
+
+  @is_closed = true
+  wakeups.consumer.wake_all()
+}
+
+// Hands over every unread message. Their slots stay in use until they're granted back.
+pub fn RingBuffer.receive(edit self) -> List<Message> {
+  claim result == old @unread.items() and @unread.is_empty()
+  claim @free == old @free
+
+  @received += @unread.size
+  replace(edit @unread, Deque()).into_list()
+}
+
+pub fn RingBuffer.grant(edit self, count: Size) {
+  require count <= @received
+  claim @free == old @free + count and @unread == old @unread
+
+  @received -= count
+  @free += count
+  wakeups.sender.wake_all()
+}
+
+pub fn RingBuffer.is_finished(self) -> Bool { @is_closed and @unread.is_empty() }
