@@ -1,4 +1,4 @@
-fn messages(words: Str) -> List<Message> { words.words().map(word => copy word.bytes) }
+import ./helpers { messages }
 
 test "a post spends credit, and only a grant brings it back" {
   var ring = RingBuffer(4)

@@ -3,3 +3,4 @@ import tasks
 
 pub const sender = tasks.Notify.new()
 pub const consumer = tasks.Notify.new()
+pub const producers = tasks.Notify.new()

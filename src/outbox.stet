@@ -1,0 +1,88 @@
+// The queue that all producers add to, and that the sender takes its batches from.
+import ./batches { Backlog }
+import ./ring { Message }
+import ./wakeups
+
+// A producer's position among the inputs.
+pub type Producer = Size
+
+pub port Outbox {
+  add(producer: Producer, take message: Message, now: MonotonicTime)
+  queued_by(producer: Producer) readonly -> Int
+
+  // Returns none if nothing is queued.
+  backlog(now: MonotonicTime) readonly -> Backlog?
+
+  take_oldest(count: Size) -> List<Message>
+    claim result.size == count
+
+  // Tells the sender that nothing more will be added.
+  close()
+  is_closed() readonly -> Bool
+}
+
+type Entry { message: Message, producer: Producer, queued_at: MonotonicTime }
+
+pub shared type MessageQueue {
+  entries: Deque<Entry> = Deque(),
+  counts: List<Int>,  // how many of the entries each producer has
+  is_closed: Bool = false,
+}
+
+pub fn MessageQueue.new(producers: Size) -> MessageQueue {
+  MessageQueue { counts: List.filled(producers, 0) }
+}
+
+spec fn MessageQueue.messages(self) -> [Message] { @entries.items().map(entry => entry.message) }
+
+pub MessageQueue is Outbox {
+  fn add(edit self, producer: Producer, take message: Message, now: MonotonicTime) {
+    claim @messages() == old @messages() + [old message]
+
+    if @is_closed {
+      panic("a message that's added after the close may never be posted")
+    }
+
+    @counts[producer] += 1
+    @entries.push_back(Entry { message, producer, queued_at: now })
+    wakeups.sender.wake_all()
+  }
+
+  fn queued_by(self, producer: Producer) -> Int { @counts[producer] }
+
+  fn backlog(self, now: MonotonicTime) -> Backlog? {
+    claim (result is none) == @entries.is_empty()
+    claim if result is some(backlog) {
+      backlog.size == @entries.size and backlog.oldest_wait == now - @entries[0].queued_at
+    }
+
+    oldest = try @entries.first()
+    Backlog { size: @entries.size, oldest_wait: now - oldest.queued_at }
+  }
+
+  fn take_oldest(edit self, count: Size) -> List<Message> {
+    // Splitting off a batch doesn't lose, repeat or reorder a message.
+    claim result + @messages() == old @messages()
+
+    var batch = List<Message>()
+    for taken in 0..count {
+      invariant batch.size == taken and batch + @messages() == old @messages()
+
+      entry = @entries.pop_front() else panic("a batch is never larger than the backlog")
+      @counts[entry.producer] -= 1
+      batch.push(take entry.message)
+    }
+
+    wakeups.producers.wake_all()
+    batch
+  }
+
+  fn close(edit self) {
+    claim @messages() == old @messages()
+
+    @is_closed = true
+    wakeups.sender.wake_all()
+  }
+
+  fn is_closed(self) -> Bool { @is_closed }
+}
