@@ -1,0 +1,83 @@
+// Moves batches from the outbox to the ring. There's only one sender, so credit that it has read
+// can grow before it posts, but never shrink.
+import tasks
+import ./batches { Policy }
+import ./outbox { Outbox }
+import ./ring { Ring }
+import ./wakeups
+
+type Round =
+  | posted
+  | idle(at_most: Duration)  // There's nothing to post until then, unless news comes first.
+  | finished
+
+// Reads the credit, and posts one batch if one is ready.
+fn run_round(policy: Policy) -> Round {
+  // Each post has a credit read of its own, and stays within it.
+  claim before Ring.post(batch) {
+    Ring.post never called and last Ring.credit returned credit and batch.size <= credit
+  }
+
+  // A small batch is a timed flush, and no batch is empty.
+  claim before Ring.post(batch) {
+    batch.size >= policy.threshold
+      or (batch.size > 0
+        and last Outbox.backlog returned some(backlog)
+        and backlog.oldest_wait >= policy.max_wait)
+  }
+
+  // What's taken from the outbox is posted, just as it was taken.
+  claim before Ring.post(batch) { last Outbox.take_oldest returned taken and batch == taken }
+  claim Outbox.take_oldest.calls.size <= 1
+  claim after Outbox.take_oldest(_) returned _ { Ring.post called }
+
+  // If there's credit, a full batch or an overdue message is posted in this round.
+  claim if result is not :posted {
+    last Ring.credit returned credit
+      and last Outbox.backlog returned queued
+      and if queued is some(backlog) {
+        min(backlog.size, credit) < policy.threshold
+          and (credit == 0 or backlog.oldest_wait < policy.max_wait)
+      }
+  }
+
+  claim (result is :posted) == Ring.post called
+
+  credit = Ring.credit()
+  now = Clock.monotonic()
+
+  // No producer runs between planning a batch against the credit and taking its messages.
+  batch = atomic Outbox {
+    backlog = Outbox.backlog(now) else {
+      return if Outbox.is_closed() { :finished } else { :idle(forever) }
+    }
+
+    size = policy.batch_size(backlog, credit)
+
+    // A message that's already overdue is only waiting for credit, and a grant wakes the sender.
+    if size == 0 { return :idle(policy.time_until_flush(backlog) else forever) }
+    Outbox.take_oldest(size)
+  }
+
+  Ring.post(batch)
+  :posted
+}
+
+// Posts every message until the outbox is closed and empty, and then closes the ring.
+pub fn run(policy: Policy) {
+  claim never uses Ring.post except [run_round]
+  claim never uses Outbox.take_oldest except [run_round]
+
+  loop {
+    match run_round(policy) {
+      :posted => {}
+      // A round never waits, so no wake can be missed between it and this wait.
+      :idle(at_most) => _ = wakeups.sender.wait(at_most)
+      :finished => break
+    }
+
+    if tasks.cancel_reason() is some(reason) { fail reason }
+  }
+
+  Ring.close()
+}

@@ -1,0 +1,81 @@
+// These tests play the producers and the consumer by hand, beside the real sender.
+import sim
+import ./helpers { expect_fresh_credit_reads, messages, posted_batches }
+import ./outbox { MessageQueue }
+import ./ring { RingBuffer }
+
+const policy = Policy { threshold: 3, max_wait: 100ms }
+
+with Ring = RingBuffer(slots: 5), Outbox = MessageQueue(producers: 1)
+
+fn beside_sender(scene: fn()) {
+  sim.set_max_delay(0ms)
+  tasks.cancel_when(scene, () => run(policy) catch _ {})
+  expect_fresh_credit_reads()
+}
+
+fn add(words: Str) {
+  for message in messages(words) { Outbox.add(0, message, Clock.monotonic()) }
+}
+
+fn free_slots(count: Size) {
+  _ = Ring.receive()
+  Ring.grant(count)
+}
+
+// Lets the time pass, and returns every batch that has been posted, as in "a b c | d".
+fn posts_after(time: Duration) -> Text {
+  _ = tasks.sleep(time)
+  posted_batches().map(batch => batch.map(message => message.utf8_lossy()).join(" ")).join(" | ")
+}
+
+test "messages are held until there's a threshold of them" {
+  beside_sender(() => {
+    add("a b")
+    expect posts_after(10ms) == ""
+    add("c")
+    expect posts_after(1ms) == "a b c"
+  })
+}
+
+test "messages are held until the credit crosses the threshold" {
+  beside_sender(() => {
+    add("a b c d e f g h i")
+    expect posts_after(1ms) == "a b c d e"
+    free_slots(2)
+    expect posts_after(10ms) == "a b c d e"
+    free_slots(1)
+    expect posts_after(1ms) == "a b c d e | f g h"
+  })
+}
+
+test "a later message doesn't put off the flush" {
+  beside_sender(() => {
+    add("a")
+    expect posts_after(60ms) == ""
+    add("b")
+    expect posts_after(39ms) == ""
+    expect posts_after(2ms) == "a b"
+  })
+}
+
+test "an overdue message waits for credit without polling, and takes the first that comes" {
+  beside_sender(() => {
+    add("a b c d e f g")
+    expect posts_after(1h) == "a b c d e"
+    expect Ring.credit.calls.size <= 4
+    free_slots(1)
+    expect posts_after(1ms) == "a b c d e | f"
+  })
+}
+
+test "the last partial batch waits for its flush, and then the ring is closed" {
+  beside_sender(() => {
+    add("a")
+    Outbox.close()
+    expect posts_after(99ms) == ""
+    expect Ring.close never called
+    expect posts_after(2ms) == "a"
+    expect Ring.close called
+  })
+}
