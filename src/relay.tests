@@ -1,0 +1,116 @@
+import sim
+import ./helpers { expect_fresh_credit_reads, posted_batches }
+import ./outbox { MessageQueue }
+import ./ring { RingBuffer }
+
+const slots = 4
+const producers = 3
+
+shared port Delivered = Deliveries { add, all }
+
+type Deliveries { messages: List<Message> = [] }
+
+fn Deliveries.add(edit self, messages: [Message]) { @messages.extend(messages) }
+
+fn Deliveries.all(self) -> List<Message> { @messages }
+
+with Ring = RingBuffer(slots), Outbox = MessageQueue(producers), Delivered = Deliveries {}
+
+fn numbered(producer: Producer, number: Int) -> Message { [u8(producer), u8(number)] }
+
+// Queues a message after each pause.
+fn produce(producer: Producer, pauses: [Duration]) {
+  for number, pause in pauses {
+    if pause > 0s { _ = tasks.sleep(pause) }
+    queue(producer, numbered(producer, number), share: slots)
+  }
+}
+
+// Runs a producer for each list of pauses, and a consumer that takes `delivery_time` at each
+// wakeup.
+fn relay(policy: Policy, pauses: [List<Duration>], delivery_time: Duration) {
+  run(
+    policy,
+    () => tasks.each_index(pauses.size, producer => produce(producer, pauses[producer])),
+    messages => {
+      _ = tasks.sleep(delivery_time)
+      Delivered.add(messages)
+    },
+  )
+}
+
+// This counts from the recorded calls, so that it doesn't rely on the ring's own accounts.
+fn is_within_credit() -> Bool {
+  posted = Ring.post.calls.sum(call => call.args.batch.size)
+  granted = slots + Ring.grant.calls.sum(call => call.args.count)
+  posted <= granted and granted <= slots + Delivered.all().size
+}
+
+fn expect_every_rule(policy: Policy, pauses: [List<Duration>]) {
+  expect_fresh_credit_reads()
+  expect before Ring.post(batch) {
+    batch.size >= policy.threshold
+      or (last Outbox.backlog returned some(backlog) and backlog.oldest_wait >= policy.max_wait)
+  }
+
+  queued = Outbox.add.calls.map(call => call.args.message)
+  expect posted_batches().flat_map(batch => batch) == queued
+  expect Delivered.all() == queued
+  for producer, own in pauses {
+    expect queued.filter(message => message[0] == producer)
+      == List.filled_by(own.size, number => numbered(producer, number))
+  }
+}
+
+test "the rules hold in whatever order the tasks run" {
+  policy = Policy { threshold: 3, max_wait: 10ms }
+  pauses: List<List<Duration>> = [List.filled(9, 0s), [1ms, 0s, 9ms, 10ms], [10ms, 40ms]]
+  delivery_time = each(0s, 10ms)
+  always(is_within_credit, () => simulate(() => relay(policy, pauses, delivery_time)))
+  expect_every_rule(policy, pauses)
+}
+
+table Pause | time: Duration {
+  no_pause  | 0s
+  short     | 1ms
+  medium    | 10ms
+  long      | 1s
+}
+
+type FittingThreshold = Size where 1 <= it <= slots
+type Pauses = List<Pause> where it.size <= 20
+
+test "the rules hold for any tuning and timing" (
+  threshold: FittingThreshold,
+  max_wait: Pause,
+  delivery: Pause,
+  timings: [Pauses; producers],
+) {
+  policy = Policy { threshold, max_wait: max_wait.time }
+  pauses = timings.map(own => own.map(pause => pause.time))
+  always(is_within_credit, () => relay(policy, pauses, delivery.time))
+  expect_every_rule(policy, pauses)
+}
+
+test "a flood waits for a slow consumer, and doesn't crowd out a quiet producer" {
+  sim.set_max_delay(0ms)
+  pauses: List<List<Duration>> = [List.filled(100, 0s), [1ms, 1ms, 1ms]]
+  always(
+    () => Outbox.queued_by(0) <= slots,
+    () => relay(Policy { threshold: 2, max_wait: 1h }, pauses, delivery_time: 1s),
+  )
+
+  // Only a full ring and the flood's share of the queue were ahead of it.
+  expect Delivered.all()[8..11] == [numbered(1, 0), numbered(1, 1), numbered(1, 2)]
+}
+
+type Unplugged {}
+
+test "a failed delivery stops the producers and the sender" {
+  expect run(
+    Policy { threshold: 1, max_wait: 1s },
+    () => produce(0, List.filled(20, 0s)),
+    _ => fail Unplugged {},
+  ) fails Unplugged {}
+  expect Ring.grant never called
+}
