@@ -1,7 +1,7 @@
 // Decides when a batch is ready, and how large it is.
 
-pub type Threshold = Size where it >= 1, "has to be at least 1"
-pub type MaxWait = Duration where it >= 0s, "can't be negative"
+pub type Threshold = Int where it >= 1
+pub type MaxWait = Duration where it >= 0s
 
 // What operators tune.
 pub data Policy { threshold: Threshold, max_wait: MaxWait }

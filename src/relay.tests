@@ -2,6 +2,7 @@ import sim
 import ./helpers { expect_fresh_credit_reads, posted_batches }
 import ./outbox { MessageQueue }
 import ./ring { RingBuffer }
+import ./stats { Stats, Tally }
 
 const slots = 4
 const producers = 3
@@ -15,6 +16,7 @@ fn Deliveries.add(edit self, messages: [Message]) { @messages.extend(messages) }
 fn Deliveries.all(self) -> List<Message> { @messages }
 
 with Ring = RingBuffer(slots), Outbox = MessageQueue(producers), Delivered = Deliveries {}
+with Stats = Tally(threshold: 1)
 
 fn numbered(producer: Producer, number: Int) -> Message { [u8(producer), u8(number)] }
 
@@ -52,6 +54,8 @@ fn expect_every_rule(policy: Policy, pauses: [List<Duration>]) {
     batch.size >= policy.threshold
       or (last Outbox.backlog returned some(backlog) and backlog.oldest_wait >= policy.max_wait)
   }
+
+  expect Stats.record.calls.map(call => call.args.size) == posted_batches().map(batch => batch.size)
 
   queued = Outbox.add.calls.map(call => call.args.message)
   expect posted_batches().flat_map(batch => batch) == queued

@@ -4,6 +4,7 @@ import tasks
 import ./batches { Policy }
 import ./outbox { Outbox }
 import ./ring { Ring }
+import ./stats { Stats }
 import ./wakeups
 
 type Round =
@@ -59,6 +60,7 @@ fn run_round(policy: Policy) -> Round {
     Outbox.take_oldest(size)
   }
 
+  Stats.record(batch.size, credit)
   Ring.post(batch)
   :posted
 }

@@ -3,10 +3,13 @@ import sim
 import ./helpers { expect_fresh_credit_reads, messages, posted_batches }
 import ./outbox { MessageQueue }
 import ./ring { RingBuffer }
+import ./stats { Tally }
 
 const policy = Policy { threshold: 3, max_wait: 100ms }
 
-with Ring = RingBuffer(slots: 5), Outbox = MessageQueue(producers: 1)
+with Ring = RingBuffer(slots: 5),
+  Outbox = MessageQueue(producers: 1),
+  Stats = Tally(policy.threshold)
 
 fn beside_sender(scene: fn()) {
   sim.set_max_delay(0ms)

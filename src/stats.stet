@@ -1,0 +1,63 @@
+// Counts how full the batches were, for operators.
+import ./batches { Threshold }
+
+pub shared port Stats = Tally { record, report }
+
+table Fullness   | label: Str {
+  under_quarter  | "under 25%"
+  quarter        | "25-49%"
+  half           | "50-74%"
+  three_quarters | "75-99%"
+  full           | "100-199%"
+  double         | "200% or more"
+}
+
+fn fullness(size: Size, threshold: Threshold) -> Fullness {
+  claim (result is :full | :double) == (size >= threshold)
+
+  match size * 4 / threshold {
+    0 => :under_quarter
+    1 => :quarter
+    2 => :half
+    3 => :three_quarters
+    4..=7 => :full
+    else => :double
+  }
+}
+
+pub type Tally {
+  threshold: Threshold,
+  messages: Int = 0,
+  batches: Map<Fullness, Int> = Map.of(Fullness.all, level => (level, 0)),
+  short_of_credit: Int = 0,
+  short_of_messages: Int = 0,
+}
+
+pub fn Tally.new(threshold: Threshold) -> Tally { Tally { threshold } }
+
+// Counts a batch that was posted against this much credit.
+pub fn Tally.record(edit self, size: Size, credit: Size) {
+  @messages += size
+  @batches.increment(fullness(size, @threshold))
+  if credit < @threshold {
+    @short_of_credit += 1
+  } else if size < @threshold {
+    @short_of_messages += 1
+  }
+}
+
+pub fn Tally.report(self) -> Text {
+  total = @batches.values().sum()
+  if total == 0 { return "no batches were posted" }
+
+  average = F64(@messages) / F64(total)
+  var lines: List<Text> = [
+    "{@messages.with_noun("message", "messages")} in {total.with_noun("batch", "batches")}, "
+      + "{average.to_fixed(1)} on average",
+    "timed flushes: {@short_of_messages} short of messages, {@short_of_credit} short of credit",
+    "batches by size, as a share of the threshold ({@threshold}):",
+  ]
+
+  for level, count in @batches { lines.push("  {level.label.pad_end(12)} {count}") }
+  lines.join("\n")
+}
