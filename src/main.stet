@@ -2,6 +2,7 @@
 // messages to standard output.
 import cli
 import io
+import sockets
 import tasks
 import ./batches { MaxWait, Policy, Threshold }
 import ./outbox { MessageQueue, Outbox, Producer }
@@ -79,8 +80,13 @@ fn main() -> u8 {
   if inputs.is_empty() { inputs.push(none) }
 
   with Stats = Tally(policy.threshold) {
-    exit_code = relay_inputs(inputs, policy, options.slots)
+    // These signals stop the reading, and what has been read still goes out.
+    (exit_code, stopped_by) = sockets.until_signal([:int, :term, :hup], forever, () => {
+      relay_inputs(inputs, policy, options.slots)
+    })
+
     io.print_error(Stats.report())
+    if exit_code == 0 and stopped_by is some(signal) { Signals.exit_with_signal(signal) }
     exit_code
   }
 }

@@ -82,6 +82,18 @@ test "a closed output ends the run, even while an input is open" with scenarios 
   })
 }
 
+test "a signal stops the reading, and what was queued still goes out" with scenarios {
+  with_tool(() => {
+    process = start_command("--max-wait 1m")
+    process.type_text("1\n2\nunfinished")
+    _ = tasks.sleep(1s)
+    process.signal(:term)
+    expect process.wait_for_exit(50s) is none and process.stdout() == ""
+    expect process.wait_for_exit(10s) == 143 and process.stdout() == "1\n2\n"
+    expect process.stderr().starts_with("2 messages in 1 batch")
+  })
+}
+
 table Mistake   | arguments: Str | complaint: Str {
   no_threshold  | "-t 0"         | "--threshold must be at least 1"
   small_ring    | "-t 5 -s 4"    | "--threshold is above --slots"

@@ -30,8 +30,8 @@ fn consume<E>(deliver: fn([Message]) fails E) {
   }
 }
 
-// Returns the result of `produce`, once everything that it queued has been delivered. If `deliver`
-// fails, `produce` is canceled.
+// Returns the result of `produce`, once everything that it queued has been delivered. A cancel only
+// reaches `produce`, so that it loses no message. If `deliver` fails, `produce` is canceled.
 pub fn run<R: Owned, E>(
   policy: Policy,
   produce: fn() -> R,
@@ -43,9 +43,9 @@ pub fn run<R: Owned, E>(
       Outbox.close()
       outcome
     },
-    () => {
+    () => tasks.uncanceled(forever, () => {
       _ = tasks.all(() => sender.run(policy), () => consume(deliver))
-    },
+    }),
   )
 
   produced

@@ -108,6 +108,16 @@ test "a flood waits for a slow consumer, and doesn't crowd out a quiet producer"
   expect Delivered.all()[8..11] == [numbered(1, 0), numbered(1, 1), numbered(1, 2)]
 }
 
+test "whenever the producers are stopped, all that they queued is delivered" {
+  policy = Policy { threshold: 3, max_wait: 10ms }
+  pauses: List<List<Duration>> = [List.filled(12, 0s), List.filled(5, 7ms)]
+  always(is_within_credit, () => simulate(() => {
+    tasks.limit_waits(1ms * Sim.below(60), () => relay(policy, pauses, delivery_time: 10ms))
+  }))
+
+  expect_every_rule(policy, pauses)
+}
+
 type Unplugged {}
 
 test "a failed delivery stops the producers and the sender" {

@@ -37,3 +37,27 @@ echo second > silent
 exec 3>&-
 wait $pid
 printf 'first\nsecond\n' | cmp - out
+
+# Stops the program while its consumer is stalled. What it had read must come out, with no gap.
+expect_clean_stop() {
+  "$PROGRAM" "$1" > stalled 2> err &
+  pid=$!
+  exec 3< stalled
+  read -r first <&3
+  kill -TERM $pid
+  sleep 0.5
+  { echo "$first"; cat <&3; } > out
+  code=0
+  wait $pid || code=$?
+  [ $code = 143 ]
+  count=$(wc -l < out)
+  [ "$count" -lt 1000000 ]
+  head -n "$count" a | cmp - out
+  tr -d , < err | grep -q "^$count messages in "
+}
+
+mkfifo stalled
+expect_clean_stop a
+cat a > live &
+expect_clean_stop live
+wait
