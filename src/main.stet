@@ -73,20 +73,31 @@ fn relay_inputs(inputs: [Path?], policy: Policy, slots: Size) -> u8 {
   }
 }
 
+// Runs `work`, and prints the report at each SIGUSR1 and at the end.
+fn with_reports<R: Owned>(work: fn() -> R) -> R {
+  sockets.receive_signals([:usr1], signals => {
+    outcome = tasks.cancel_when(work, () => {
+      while signals.next() is not none { io.print_error(Stats.report()) }
+    })
+
+    io.print_error(Stats.report())
+    outcome
+  })
+}
+
 fn main() -> u8 {
   options = cli.read<Options>("credit-ring") catch e { return cli.report(e) }
   policy = Policy { threshold: options.threshold, max_wait: options.max_wait }
   var inputs = options.inputs.map(input => input.path())
   if inputs.is_empty() { inputs.push(none) }
 
-  with Stats = Tally(policy.threshold) {
-    // These signals stop the reading, and what has been read still goes out.
-    (exit_code, stopped_by) = sockets.until_signal([:int, :term, :hup], forever, () => {
+  // These signals stop the reading, and what has been read still goes out.
+  (exit_code, stopped_by) = with Stats = Tally(policy.threshold) {
+    with_reports(() => sockets.until_signal([:int, :term, :hup], forever, () => {
       relay_inputs(inputs, policy, options.slots)
-    })
-
-    io.print_error(Stats.report())
-    if exit_code == 0 and stopped_by is some(signal) { Signals.exit_with_signal(signal) }
-    exit_code
+    }))
   }
+
+  if exit_code == 0 and stopped_by is some(signal) { Signals.exit_with_signal(signal) }
+  exit_code
 }

@@ -94,6 +94,22 @@ test "a signal stops the reading, and what was queued still goes out" with scena
   })
 }
 
+test "SIGUSR1 prints the report so far, and the run goes on" with scenarios {
+  with_tool(() => {
+    process = start_command("--threshold 2")
+    process.type_text("1\n2\n")
+    _ = tasks.sleep(1s)
+    process.signal(:usr1)
+    _ = tasks.sleep(1s)
+    expect process.stderr().starts_with("2 messages in 1 batch")
+
+    process.type_text("3\n")
+    process.close_input()
+    expect process.wait_for_exit(1s) == 0 and process.stdout() == "1\n2\n3\n"
+    expect process.stderr().contains("3 messages in 2 batches")
+  })
+}
+
 table Mistake   | arguments: Str | complaint: Str {
   no_threshold  | "-t 0"         | "--threshold must be at least 1"
   small_ring    | "-t 5 -s 4"    | "--threshold is above --slots"

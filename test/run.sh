@@ -33,6 +33,8 @@ trap 'kill -KILL $pid 2> /dev/null || true' EXIT
 exec 3> live
 echo first >&3
 wait_for_line out first
+kill -USR1 $pid
+wait_for_line err '1 message in 1 batch, 1.0 on average'
 echo second > silent
 exec 3>&-
 wait $pid
@@ -61,3 +63,4 @@ expect_clean_stop a
 cat a > live &
 expect_clean_stop live
 wait
+trap - EXIT
