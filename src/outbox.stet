@@ -70,10 +70,10 @@ pub MessageQueue is Outbox {
 
       entry = @entries.pop_front() else panic("a batch is never larger than the backlog")
       @counts[entry.producer] -= 1
+      wakeups.producer(entry.producer).wake_all()
       batch.push(take entry.message)
     }
 
-    wakeups.producers.wake_all()
     batch
   }
 

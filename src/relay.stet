@@ -11,7 +11,7 @@ import ./wakeups
 // that a producer that's canceled is never left holding a message.
 pub fn queue(producer: Producer, take message: Message, share: Size) {
   Outbox.add(producer, message, Clock.monotonic())
-  _ = wakeups.producers.wait_until(() => Outbox.queued_by(producer) < share)
+  _ = wakeups.producer(producer).wait_until(() => Outbox.queued_by(producer) < share)
   _ = tasks.yield_now()
 }
 

@@ -10,6 +10,11 @@ cat c | { "$PROGRAM" a b - 2> err; echo $? > code; } | { sleep 1; cat > out; }
 grep -q '^3,000,000 messages in ' err
 for name in a b c; do grep "^$name" out | cmp - "$name"; done
 
+# Hundreds of producers can share a tiny ring.
+seq 1000 > few
+"$PROGRAM" --threshold 4 --slots 4 $(yes few | head -n 200) > out 2> err
+[ "$(sort out | uniq -c | grep -c '^ *200 ')" -eq 1000 ]
+
 # A message may be of any length and hold any bytes.
 { head -c 20000000 /dev/zero; printf '\377\r\n'; } > long
 "$PROGRAM" long > out 2> err
