@@ -11,7 +11,9 @@ import ./ring { Message, Ring, RingBuffer }
 import ./sender
 import ./stats { Stats, Tally }
 
+// Only the sender moves messages, so its claims cover every batch.
 claim never uses Ring.post except [sender.run]
+claim never uses Outbox.take_oldest except [sender.run]
 
 type Slots = Int where 1 <= it <= 1 << 56  // This is any Size but 0.
 
