@@ -12,3 +12,15 @@
 4. The ring never overflows: the total posted never exceeds the total credit granted.
 5. A batch is at least the threshold, unless its oldest message has waited too long.
 6. A message that has waited too long isn't held back while there's credit for it.
+
+## Other rules that a user would notice
+- A batch is as large as the queue and the credit allow, so it may be well above the threshold.
+- A producer stops reading while it has `--slots` messages queued. A message's wait starts when it's queued, and not while it's still in a pipe.
+- Lines from different inputs are interleaved in the order that they were queued. Nothing marks which input a line came from.
+- A message is any bytes up to a line feed, of any length. Blank lines and repeats count, and a last line without a line feed gets one.
+- At a stop signal or a read error, a line that has only partly been read isn't a message, and is dropped.
+- An input that can't be read is reported at once, and the others go on.
+- A file is read up to the size that it had when it was opened. To follow one, pipe in `tail -f`.
+- If the output fails, the run ends at once, and what's queued or in the ring is lost. The report counts what was posted to the ring.
+- The report counts from the start of the run. A flush is "short of credit" if the credit was below the threshold, even if the messages were too.
+- Nothing is saved, so killing the command loses what's queued.
