@@ -28,16 +28,26 @@ pub shared type MessageQueue {
   counts: List<Int>,  // how many of the entries each producer has
   is_closed: Bool = false,
 }
+  claim every producer, count in @counts { count == @entries_of(producer) }
 
 pub fn MessageQueue.new(producers: Size) -> MessageQueue {
+  claim result.entries.is_empty() and not result.is_closed
+
   MessageQueue { counts: List.filled(producers, 0) }
 }
 
 spec fn MessageQueue.messages(self) -> [Message] { @entries.items().map(entry => entry.message) }
 
+spec fn MessageQueue.entries_of(self, producer: Int) -> Int {
+  @entries.items().count(entry => entry.producer == producer)
+}
+
 pub MessageQueue is Outbox {
   fn add(edit self, producer: Producer, take message: Message, now: MonotonicTime) {
     claim @messages() == old @messages() + [old message]
+    claim @entries.items()
+      == old @entries.items() + [Entry { message: old message, producer, queued_at: now }]
+    claim @is_closed == old @is_closed
 
     if @is_closed {
       panic("a message that's added after the close may never be posted")
@@ -48,7 +58,11 @@ pub MessageQueue is Outbox {
     wakeups.sender.wake_all()
   }
 
-  fn queued_by(self, producer: Producer) -> Int { @counts[producer] }
+  fn queued_by(self, producer: Producer) -> Int {
+    claim result == @entries_of(producer)
+
+    @counts[producer]
+  }
 
   fn backlog(self, now: MonotonicTime) -> Backlog? {
     claim (result is none) == @entries.is_empty()
@@ -64,9 +78,13 @@ pub MessageQueue is Outbox {
     // Splitting off a batch doesn't lose, repeat or reorder a message.
     claim result + @messages() == old @messages()
 
+    // The messages that stay keep their times.
+    claim @entries.items() == (old @entries.items())[count..] and @is_closed == old @is_closed
+
     var batch = List<Message>()
     for taken in 0..count {
       invariant batch.size == taken and batch + @messages() == old @messages()
+      invariant @entries.items() == (old @entries.items())[taken..]
 
       entry = @entries.pop_front() else panic("a batch is never larger than the backlog")
       @counts[entry.producer] -= 1
@@ -78,11 +96,15 @@ pub MessageQueue is Outbox {
   }
 
   fn close(edit self) {
-    claim @messages() == old @messages()
+    claim @is_closed and @entries == old @entries
 
     @is_closed = true
     wakeups.sender.wake_all()
   }
 
-  fn is_closed(self) -> Bool { @is_closed }
+  fn is_closed(self) -> Bool {
+    claim result == @is_closed
+
+    @is_closed
+  }
 }

@@ -10,6 +10,15 @@ import ./wakeups
 // has a share of its own, so that a busy one can't crowd out a quiet one. The wait comes second so
 // that a producer that's canceled is never left holding a message.
 pub fn queue(producer: Producer, take message: Message, share: Size) {
+  // The message is queued once, unchanged, and its wait starts now.
+  claim Outbox.add.calls.size == 1
+  claim before Outbox.add(owner, queued, queued_at) {
+    owner == producer
+      and queued == message
+      and last Clock.monotonic returned now
+      and queued_at == now
+  }
+
   Outbox.add(producer, message, Clock.monotonic())
   _ = wakeups.producer(producer).wait_until(() => Outbox.queued_by(producer) < share)
   _ = tasks.yield_now()

@@ -27,6 +27,9 @@ fn run_round(policy: Policy) -> Round {
         and backlog.oldest_wait >= policy.max_wait)
   }
 
+  // Waits are measured up to a time that this round read from the clock.
+  claim before Outbox.backlog(until) { last Clock.monotonic returned now and until == now }
+
   // What's taken from the outbox is posted, just as it was taken.
   claim before Ring.post(batch) { last Outbox.take_oldest returned taken and batch == taken }
   claim Outbox.take_oldest.calls.size <= 1
