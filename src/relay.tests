@@ -15,6 +15,25 @@ fn Deliveries.add(edit self, messages: [Message]) { @messages.extend(messages) }
 
 fn Deliveries.all(self) -> List<Message> { @messages }
 
+// The tests keep their own times, so that they needn't trust the queue's. Only the calls matter.
+port Timeline {
+  queued(at: MonotonicTime)
+  posted(at: MonotonicTime, size: Size)
+  freed(at: MonotonicTime, count: Size)
+}
+
+// Notes the time of each post, and passes it on.
+type TimedRing {}
+
+TimedRing is Ring {
+  forward credit, close, receive, grant, is_finished
+
+  fn post(self, take batch: List<Message>) {
+    Timeline.posted(Clock.monotonic(), batch.size)
+    Ring.post(batch)
+  }
+}
+
 with Ring = RingBuffer(slots), Outbox = MessageQueue(producers), Delivered = Deliveries {}
 with Stats = Tally(threshold: 1)
 
@@ -24,6 +43,7 @@ fn numbered(producer: Producer, number: Int) -> Message { [u8(producer), u8(numb
 fn produce(producer: Producer, pauses: [Duration]) {
   for number, pause in pauses {
     if pause > 0s { _ = tasks.sleep(pause) }
+    Timeline.queued(Clock.monotonic())
     queue(producer, numbered(producer, number), share: slots)
   }
 }
@@ -31,14 +51,44 @@ fn produce(producer: Producer, pauses: [Duration]) {
 // Runs a producer for each list of pauses, and a consumer that takes `delivery_time` at each
 // wakeup.
 fn relay(policy: Policy, pauses: [List<Duration>], delivery_time: Duration) {
-  run(
-    policy,
-    () => tasks.each_index(pauses.size, producer => produce(producer, pauses[producer])),
-    messages => {
-      _ = tasks.sleep(delivery_time)
-      Delivered.add(messages)
-    },
-  )
+  with Ring = TimedRing {} {
+    run(
+      policy,
+      () => tasks.each_index(pauses.size, producer => produce(producer, pauses[producer])),
+      messages => {
+        _ = tasks.sleep(delivery_time)
+        Delivered.add(messages)
+        Timeline.freed(Clock.monotonic(), messages.size)
+      },
+    )
+  }
+}
+
+// Returns how long after it was due each batch was posted. A batch is due once there's a threshold
+// of messages with slots for them, or once its first message is overdue and has a slot.
+fn lateness(policy: Policy) -> List<Duration> {
+  queued_at = Timeline.queued.calls.map(call => call.args.at)
+  freed_at = Timeline.freed.calls.flat_map(call => List.filled(call.args.count, call.args.at))
+
+  // This is when each message was both queued and had a slot. It takes over the slot of the message
+  // that's a whole ring ahead of it.
+  ready_at = List.filled_by(queued_at.size, at => {
+    if at < slots { queued_at[at] } else { max(queued_at[at], freed_at[at - slots]) }
+  })
+
+  var delays = List<Duration>(), first = 0
+  for call in Timeline.posted.calls {
+    flush_at = max(ready_at[first], queued_at[first] + policy.max_wait)
+    due_at = match ready_at.get(first + policy.threshold - 1) {
+      some(full_at) => min(full_at, flush_at)
+      none => flush_at
+    }
+
+    delays.push(call.args.at - due_at)
+    first += call.args.size
+  }
+
+  delays
 }
 
 // This counts from the recorded calls, so that it doesn't rely on the ring's own accounts.
@@ -48,6 +98,15 @@ fn is_within_credit() -> Bool {
   posted <= granted and granted <= slots + Delivered.all().size
 }
 
+fn expect_no_early_flush(policy: Policy) {
+  var first = 0
+  for call in Timeline.posted.calls {
+    waited = call.args.at - Timeline.queued.calls[first].args.at
+    expect call.args.size >= policy.threshold or waited >= policy.max_wait
+    first += call.args.size
+  }
+}
+
 fn expect_every_rule(policy: Policy, pauses: [List<Duration>]) {
   expect_fresh_credit_reads()
   expect before Ring.post(batch) {
@@ -55,6 +114,7 @@ fn expect_every_rule(policy: Policy, pauses: [List<Duration>]) {
       or (last Outbox.backlog returned some(backlog) and backlog.oldest_wait >= policy.max_wait)
   }
 
+  expect_no_early_flush(policy)
   expect Stats.record.calls.map(call => call.args.size) == posted_batches().map(batch => batch.size)
 
   queued = Outbox.add.calls.map(call => call.args.message)
@@ -94,6 +154,18 @@ test "the rules hold for any tuning and timing" (
   pauses = timings.map(own => own.map(pause => pause.time))
   always(is_within_credit, () => relay(policy, pauses, delivery.time))
   expect_every_rule(policy, pauses)
+}
+
+test "each batch is posted at the moment that it's due" (
+  threshold: FittingThreshold,
+  max_wait: Pause,
+  delivery: Pause,
+  timings: [Pauses; producers],
+) {
+  sim.set_max_delay(0ms)
+  policy = Policy { threshold, max_wait: max_wait.time }
+  relay(policy, timings.map(own => own.map(pause => pause.time)), delivery.time)
+  expect lateness(policy) == List.filled(posted_batches().size, 0s)
 }
 
 test "a flood waits for a slow consumer, and doesn't crowd out a quiet producer" {
