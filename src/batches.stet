@@ -30,7 +30,7 @@ pub fn Policy.batch_size(self, backlog: Backlog, credit: Size) -> Size {
 // Returns how long it is until the oldest message is overdue, or none if it already is.
 pub fn Policy.time_until_flush(self, backlog: Backlog) -> Duration? {
   claim (result is none) == (backlog.oldest_wait >= @max_wait)
-  claim if result is some(time) { time > 0s }
+  claim if result is some(time) { time > 0s and time == @max_wait - backlog.oldest_wait }
 
   if backlog.oldest_wait >= @max_wait { none } else { @max_wait - backlog.oldest_wait }
 }

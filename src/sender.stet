@@ -47,6 +47,25 @@ fn run_round(policy: Policy) -> Round {
 
   claim (result is :posted) == Ring.post called
 
+  // It's idle until just when the oldest message is overdue. Otherwise only news can help.
+  claim if result is :idle(at_most) {
+    last Outbox.backlog returned queued
+      and if queued is some(backlog) and backlog.oldest_wait < policy.max_wait {
+        at_most == policy.max_wait - backlog.oldest_wait
+      } else {
+        at_most == forever
+      }
+  }
+
+  // It's finished just when nothing is queued and nothing more will be.
+  claim if result is :finished {
+    last Outbox.backlog returned none and last Outbox.is_closed returned true
+  }
+
+  claim if result is :idle(_) {
+    last Outbox.backlog returned some(_) or last Outbox.is_closed returned false
+  }
+
   credit = Ring.credit()
   now = Clock.monotonic()
 
@@ -72,6 +91,11 @@ fn run_round(policy: Policy) -> Round {
 pub fn run(policy: Policy) {
   claim never uses Ring.post except [run_round]
   claim never uses Outbox.take_oldest except [run_round]
+  claim before run_round(used) { used == policy }
+
+  // The ring is closed once the last message has been posted, and no sooner.
+  claim before Ring.close { last run_round returned :finished }
+  claim if succeeds { Ring.close called }
 
   loop {
     match run_round(policy) {
