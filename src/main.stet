@@ -14,6 +14,12 @@ import ./stats { Stats, Tally }
 // Only the sender moves messages, so its claims cover every batch.
 claim never uses Ring.post except [sender.run]
 claim never uses Outbox.take_oldest except [sender.run]
+claim never uses Ring.close except [sender.run]
+
+// The same goes for the producers and the consumer.
+claim never uses Outbox.add except [relay.queue]
+claim never uses Ring.receive except [relay.consume]
+claim never uses Ring.grant except [relay.consume]
 
 type Slots = Int where 1 <= it <= 1 << 56  // This is any Size but 0.
 

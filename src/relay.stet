@@ -24,17 +24,49 @@ pub fn queue(producer: Producer, take message: Message, share: Size) {
   _ = tasks.yield_now()
 }
 
-// Delivers what's in the ring at each wakeup, and only then grants its slots back as credit.
-fn consume<E>(deliver: fn([Message]) fails E) {
-  while not Ring.is_finished() {
-    messages = Ring.receive()
-    if messages.is_empty() {
-      _ = wakeups.consumer.wait()
-    } else {
-      deliver(messages)
-      Ring.grant(messages.size)
-    }
+// A claim can't name a function parameter's calls, so each delivery goes through here.
+fn hand_over<E>(messages: [Message], deliver: fn([Message]) fails E) { deliver(messages) }
 
+// Delivers what's in the ring, and only then grants its slots back as credit. Returns false if the
+// ring was empty.
+fn deliver_unread<E>(deliver: fn([Message]) fails E) -> Bool {
+  // What's received is delivered once, just as it was received.
+  claim Ring.receive.calls.size == 1
+  claim before hand_over(messages, _) {
+    hand_over never called and last Ring.receive returned received and messages == received
+  }
+
+  claim after Ring.receive returned received { received.is_empty() or hand_over called }
+
+  // Just as many slots are granted, once, and only if the delivery succeeded.
+  claim before Ring.grant(count) {
+    Ring.grant never called
+      and hand_over returned _
+      and last Ring.receive returned received
+      and count == received.size
+  }
+
+  claim after hand_over returned _ { Ring.grant called }
+  claim if succeeds { hand_over never failed and result == Ring.grant called }
+
+  messages = Ring.receive()
+  if messages.is_empty() { return false }
+  hand_over(messages, deliver)
+  Ring.grant(messages.size)
+  true
+}
+
+// Delivers messages until the ring is closed and empty.
+fn consume<E>(deliver: fn([Message]) fails E) {
+  claim never uses Ring.receive except [deliver_unread]
+  claim never uses Ring.grant except [deliver_unread]
+  claim never uses hand_over except [deliver_unread]
+  claim if succeeds {
+    last Ring.is_finished returned true and deliver_unread never failed
+  }
+
+  while not Ring.is_finished() {
+    if not deliver_unread(deliver) { _ = wakeups.consumer.wait() }
     if tasks.cancel_reason() is some(reason) { fail reason }
   }
 }

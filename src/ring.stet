@@ -15,20 +15,25 @@ pub type RingBuffer {
 }
   // Credit is never made up or lost, so the ring never overflows.
   claim @free + @unread.size + @received == @slots
+  claim every method { @slots == old @slots }
 
 // Returns an empty ring, all of whose slots are granted as credit.
 pub fn RingBuffer.new(slots: Size) -> RingBuffer {
-  claim result.credit() == slots
+  claim result.credit() == slots and result.slots == slots and not result.is_closed
 
   RingBuffer { slots, free: slots }
 }
 
-pub fn RingBuffer.credit(self) -> Size { @free }
+pub fn RingBuffer.credit(self) -> Size {
+  claim result == @slots - @unread.size - @received
+
+  @free
+}
 
 pub fn RingBuffer.post(edit self, take batch: List<Message>) {
   require batch.size <= @free, not @is_closed
   claim @unread.items() == old @unread.items() + old batch
-  claim @free == old @free - (old batch).size
+  claim @free == old @free - (old batch).size and not @is_closed
 
   @free -= batch.size
   for message in take batch { @unread.push_back(message) }
@@ -37,7 +42,7 @@ pub fn RingBuffer.post(edit self, take batch: List<Message>) {
 
 // Tells the consumer that nothing more will be posted.
 pub fn RingBuffer.close(edit self) {
-  claim @unread == old @unread
+  claim @is_closed and @unread == old @unread and @free == old @free
 
   @is_closed = true
   wakeups.consumer.wake_all()
@@ -46,7 +51,7 @@ pub fn RingBuffer.close(edit self) {
 // Hands over every unread message. Their slots stay in use until they're granted back.
 pub fn RingBuffer.receive(edit self) -> List<Message> {
   claim result == old @unread.items() and @unread.is_empty()
-  claim @free == old @free
+  claim @free == old @free and @is_closed == old @is_closed
 
   @received += @unread.size
   replace(edit @unread, Deque()).into_list()
@@ -54,11 +59,15 @@ pub fn RingBuffer.receive(edit self) -> List<Message> {
 
 pub fn RingBuffer.grant(edit self, count: Size) {
   require count <= @received
-  claim @free == old @free + count and @unread == old @unread
+  claim @free == old @free + count and @unread == old @unread and @is_closed == old @is_closed
 
   @received -= count
   @free += count
   wakeups.sender.wake_all()
 }
 
-pub fn RingBuffer.is_finished(self) -> Bool { @is_closed and @unread.is_empty() }
+pub fn RingBuffer.is_finished(self) -> Bool {
+  claim result == (@is_closed and @unread.is_empty())
+
+  @is_closed and @unread.is_empty()
+}
