@@ -15,6 +15,7 @@ import ./stats { Stats, Tally }
 claim never uses Ring.post except [sender.run]
 claim never uses Outbox.take_oldest except [sender.run]
 claim never uses Ring.close except [sender.run]
+claim never uses Stats.record except [sender.run]
 
 // The same goes for the producers and the consumer.
 claim never uses Outbox.add except [relay.queue]

@@ -47,6 +47,15 @@ fn run_round(policy: Policy) -> Round {
 
   claim (result is :posted) == Ring.post called
 
+  // The report counts each batch once, against the credit that it was planned with.
+  claim Stats.record.calls.size == if result is :posted { 1 } else { 0 }
+  claim before Stats.record(size, recorded) {
+    last Outbox.take_oldest returned taken
+      and size == taken.size
+      and last Ring.credit returned credit
+      and recorded == credit
+  }
+
   // It's idle until just when the oldest message is overdue. Otherwise only news can help.
   claim if result is :idle(at_most) {
     last Outbox.backlog returned queued
@@ -91,6 +100,7 @@ fn run_round(policy: Policy) -> Round {
 pub fn run(policy: Policy) {
   claim never uses Ring.post except [run_round]
   claim never uses Outbox.take_oldest except [run_round]
+  claim never uses Stats.record except [run_round]
   claim before run_round(used) { used == policy }
 
   // The ring is closed once the last message has been posted, and no sooner.

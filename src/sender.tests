@@ -82,3 +82,17 @@ test "the last partial batch waits for its flush, and then the ring is closed" {
     expect Ring.close called
   })
 }
+
+test "the report tells a flush that was short of credit from one that was short of messages" {
+  beside_sender(() => {
+    add("a b")
+    expect posts_after(1s) == "a b"
+    expect Stats.report().contains("1 short of messages, 0 short of credit")
+    add("c")
+    expect posts_after(1s) == "a b | c"
+    expect Stats.report().contains("2 short of messages, 0 short of credit")
+    add("d e f")
+    expect posts_after(1s) == "a b | c | d e"
+    expect Stats.report().contains("2 short of messages, 1 short of credit")
+  })
+}

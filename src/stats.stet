@@ -37,8 +37,19 @@ pub fn Tally.new(threshold: Threshold) -> Tally { Tally { threshold } }
 
 // Counts a batch that was posted against this much credit.
 pub fn Tally.record(edit self, size: Size, credit: Size) {
+  claim @messages == old @messages + size
+  claim @batches.values().sum() == (old @batches).values().sum() + 1
+
+  // A small batch has one reason, and a full one has none.
+  claim if size <= credit {
+    credit_flushes = @short_of_credit - old @short_of_credit
+    message_flushes = @short_of_messages - old @short_of_messages
+    credit_flushes == (if credit < @threshold { 1 } else { 0 })
+      and credit_flushes + message_flushes == (if size < @threshold { 1 } else { 0 })
+  }
+
   @messages += size
-  @batches.increment(fullness(size, @threshold))
+  @batches.get_or_insert(fullness(size, @threshold), 0) += 1
   if credit < @threshold {
     @short_of_credit += 1
   } else if size < @threshold {
