@@ -22,6 +22,25 @@ claim never uses Outbox.add except [relay.queue]
 claim never uses Ring.receive except [relay.consume]
 claim never uses Ring.grant except [relay.consume]
 
+// The ring, the queue, the batches and the report go by the options that were given.
+claim before RingBuffer.new(slots) {
+  any cli.read<Options> returned options { slots == options.slots }
+}
+
+claim before relay.queue(_, _, share) {
+  any cli.read<Options> returned options { share == options.slots }
+}
+
+claim before relay.run(policy, _, _) {
+  any cli.read<Options> returned options {
+    policy.threshold == options.threshold and policy.max_wait == options.max_wait
+  }
+}
+
+claim before Tally.new(threshold) {
+  any cli.read<Options> returned options { threshold == options.threshold }
+}
+
 type Slots = Int where 1 <= it <= 1 << 56  // This is any Size but 0.
 
 // Reads lines from all inputs at once, and passes them to standard output in batches.
@@ -44,6 +63,24 @@ Options is cli.Cli {
 // Queues each line of the input. Returns false if it couldn't be read, which doesn't stop the other
 // producers.
 fn produce(producer: Producer, input: Path?, share: Size) -> Bool {
+  // Each line that's read is queued once and unchanged, before the next is read.
+  claim before relay.queue(owner, message, limit) {
+    owner == producer
+      and limit == share
+      and last io.Reader.read_until returned some(line)
+      and message == line
+  }
+
+  claim before relay.queue {
+    after relay.queue returned _ { io.Reader.read_until called }
+  }
+
+  claim before io.Reader.read_until(_, delimiter, _) {
+    delimiter == '\n' and after io.Reader.read_until returned some(_) { relay.queue called }
+  }
+
+  claim after io.Reader.read_until returned some(_) { relay.queue called }
+
   {
     var reader = io.reader_or_stdin(input)
     while reader.read_until('\n') is some(line) { relay.queue(producer, line, share) }
@@ -57,6 +94,10 @@ fn produce(producer: Producer, input: Path?, share: Size) -> Bool {
 }
 
 fn write_lines(messages: [Message]) {
+  claim if succeeds {
+    io.printed() == messages.flat_map(message => message + ['\n'])
+  }
+
   var lines = List<u8>()
   for message in messages {
     lines.extend(message)

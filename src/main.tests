@@ -1,6 +1,7 @@
 // These tests run the real main on a simulated machine.
+import sim
 import tasks
-import server/scenarios { CommandResult, run_command, start_command }
+import server/scenarios { CommandResult, run_command, start_command, write_file }
 
 fn with_tool(scene: fn()) {
   scenarios.run(main, autostart: false, files: [("a", "a1\na2\na3\n"), ("b", "b1\nb2\n")], scene)
@@ -24,6 +25,62 @@ test "a message's bytes aren't changed" with scenarios {
   with_tool(() => {
     expect run_command("", input: "").stdout == ""
     expect run_command("", input: "x\r\n\n\nx\nlast").stdout == "x\r\n\n\nx\nlast\n"
+  })
+}
+
+// Returns this many lines, as in "a0\na1\n".
+fn numbered_lines(producer: Str, count: Size) -> Text {
+  List.filled_by(count, number => "{producer}{number}\n").join("")
+}
+
+type LineCount = Size where it <= 30
+type SmallSize = Size where 1 <= it <= 4
+
+test "with any options, every line comes out once and no batch is larger than --slots" (
+  counts: [LineCount; 3],
+  threshold: SmallSize,
+  slots: SmallSize,
+  has_wait: Bool,
+) with scenarios {
+  with_tool(() => {
+    inputs = ["a", "b", "c"]
+    for at, name in inputs { write_file(name, numbered_lines(name, counts[at])) }
+    max_wait = if has_wait { "1s" } else { "0s" }
+    outcome = run_command("-t {min(threshold, slots)} -s {slots} -w {max_wait} a b c")
+    total = counts.sum()
+    expect outcome.exit_code == 0 and outcome.stdout.lines().size == total
+    for at, name in inputs {
+      expect lines_from(outcome.stdout, name) == numbered_lines(name, counts[at]).lines().join(" ")
+    }
+
+    // The report begins as "7 messages in 3 batches" does.
+    if total > 0 {
+      words = outcome.stderr.words().list()
+      expect words[0] == "{total}"
+      expect words[3].to_int() is some(batches) and batches * slots >= total
+    }
+  })
+}
+
+test "the defaults are 32 messages, 100ms and 256 slots" with scenarios {
+  with_tool(() => {
+    sim.set_max_delay(0ms)
+    process = start_command("")
+    process.type_text(numbered_lines("a", 31))
+    _ = tasks.sleep(10ms)
+    expect process.stdout() == ""
+
+    process.type_text("a31\n")
+    _ = tasks.sleep(10ms)
+    expect process.stdout() == numbered_lines("a", 32)
+
+    process.type_text("a32\n")
+    _ = tasks.sleep(99ms)
+    expect process.stdout() == numbered_lines("a", 32)
+    _ = tasks.sleep(2ms)
+    expect process.stdout() == numbered_lines("a", 33)
+
+    expect run_command("-t 256").exit_code == 0 and run_command("-t 257").exit_code == 2
   })
 }
 

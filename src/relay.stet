@@ -78,6 +78,8 @@ pub fn run<R: Owned, E>(
   produce: fn() -> R,
   deliver: concurrent fn([Message]) fails E,
 ) -> R {
+  claim before sender.run(used) { used == policy }
+
   (produced, _) = tasks.all(
     () => {
       outcome = produce()
