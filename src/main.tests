@@ -1,7 +1,8 @@
 // These tests run the real main on a simulated machine.
 import sim
 import tasks
-import server/scenarios { CommandResult, run_command, start_command, write_file }
+import unix
+import server/scenarios { CommandResult, HostProcess, run_command, start_command, write_file }
 
 fn with_tool(scene: fn()) {
   scenarios.run(main, autostart: false, files: [("a", "a1\na2\na3\n"), ("b", "b1\nb2\n")], scene)
@@ -139,15 +140,65 @@ test "a closed output ends the run, even while an input is open" with scenarios 
   })
 }
 
+table Stop  | signal: unix.SignalKind | exit_code: Int {
+  hangup    | :hup                    | 129
+  interrupt | :int                    | 130
+  terminate | :term                   | 143
+}
+
+// Returns a run that has two messages queued, which won't be flushed for 59 seconds.
+fn start_with_backlog(inputs: Str) -> HostProcess {
+  process = start_command("--max-wait 1m {inputs}")
+  process.type_text("1\n2\nunfinished")
+  _ = tasks.sleep(1s)
+  process
+}
+
 test "a signal stops the reading, and what was queued still goes out" with scenarios {
+  stop = each(Stop.all)
   with_tool(() => {
-    process = start_command("--max-wait 1m")
-    process.type_text("1\n2\nunfinished")
+    process = start_with_backlog("-")
+    process.signal(stop.signal)
+    expect process.wait_for_exit(1s) is none
+    process.type_text("\ntoo late\n")
+    expect process.wait_for_exit(49s) is none and process.stdout() == ""
+    expect process.wait_for_exit(10s) == stop.exit_code and process.stdout() == "1\n2\n"
+    expect process.stderr().starts_with("2 messages in 1 batch")
+  })
+}
+
+test "only Ctrl-C cuts short the drain after a signal" with scenarios {
+  first = each(Stop.all)
+  with_tool(() => {
+    process = start_with_backlog("-")
+    process.signal(first.signal)
     _ = tasks.sleep(1s)
     process.signal(:term)
-    expect process.wait_for_exit(50s) is none and process.stdout() == ""
-    expect process.wait_for_exit(10s) == 143 and process.stdout() == "1\n2\n"
-    expect process.stderr().starts_with("2 messages in 1 batch")
+    process.signal(:hup)
+    process.signal(:usr1)
+    expect process.wait_for_exit(1s) is none and process.stderr() == "no batches were posted\n"
+
+    process.signal(:int)
+    expect process.wait_for_exit(1s) == 130 and process.stdout() == ""
+  })
+}
+
+test "a signal doesn't hide an input that couldn't be read" with scenarios {
+  with_tool(() => {
+    process = start_with_backlog("missing -")
+    expect process.stderr() == "credit-ring: \"missing\": no such file or folder\n"
+    process.signal(:term)
+    expect process.wait_for_exit(1m) == 1 and process.stdout() == "1\n2\n"
+  })
+}
+
+test "a signal doesn't hide messages that were lost in the drain" with scenarios {
+  with_tool(() => {
+    process = start_with_backlog("-")
+    process.signal(:term)
+    process.close_output()
+    expect process.wait_for_exit(1m) == 3
+    expect process.stderr().contains("\n2 messages in 1 batch")
   })
 }
 
@@ -159,6 +210,10 @@ test "SIGUSR1 prints the report so far, and the run goes on" with scenarios {
     process.signal(:usr1)
     _ = tasks.sleep(1s)
     expect process.stderr().starts_with("2 messages in 1 batch")
+
+    process.signal(:usr1)
+    _ = tasks.sleep(1s)
+    expect process.stderr().count("2 messages in 1 batch") == 2
 
     process.type_text("3\n")
     process.close_input()
