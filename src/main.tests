@@ -85,6 +85,15 @@ test "the defaults are 32 messages, 100ms and 256 slots" with scenarios {
   })
 }
 
+test "one input can fill a batch as large as the ring" with scenarios {
+  with_tool(() => {
+    process = start_command("-t 1000 -s 1000 -w 1h")
+    process.type_text(numbered_lines("a", 1000))
+    _ = tasks.sleep(1s)
+    expect process.stdout() == numbered_lines("a", 1000)
+  })
+}
+
 test "the threshold and the wait decide when live input comes out" with scenarios {
   with_tool(() => {
     process = start_command("--threshold 3 --max-wait 1m")
@@ -164,6 +173,16 @@ test "a signal stops the reading, and what was queued still goes out" with scena
     expect process.wait_for_exit(49s) is none and process.stdout() == ""
     expect process.wait_for_exit(10s) == stop.exit_code and process.stdout() == "1\n2\n"
     expect process.stderr().starts_with("2 messages in 1 batch")
+  })
+}
+
+test "the drain after a signal has no time limit" with scenarios {
+  with_tool(() => {
+    process = start_command("--max-wait 1000h")
+    process.type_text("1\n")
+    _ = tasks.sleep(1s)
+    process.signal(:term)
+    expect process.wait_for_exit(1000h) == 143 and process.stdout() == "1\n"
   })
 }
 

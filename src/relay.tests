@@ -19,6 +19,7 @@ fn Deliveries.all(self) -> List<Message> { @messages }
 port Timeline {
   queued(at: MonotonicTime)
   posted(at: MonotonicTime, size: Size)
+  received(at: MonotonicTime, count: Size)
   freed(at: MonotonicTime, count: Size)
 }
 
@@ -56,6 +57,7 @@ fn relay(policy: Policy, pauses: [List<Duration>], delivery_time: Duration) {
       policy,
       () => tasks.each_index(pauses.size, producer => produce(producer, pauses[producer])),
       messages => {
+        Timeline.received(Clock.monotonic(), messages.size)
         _ = tasks.sleep(delivery_time)
         Delivered.add(messages)
         Timeline.freed(Clock.monotonic(), messages.size)
@@ -96,6 +98,17 @@ fn is_within_credit() -> Bool {
   posted = Ring.post.calls.sum(call => call.args.batch.size)
   granted = slots + Ring.grant.calls.sum(call => call.args.count)
   posted <= granted and granted <= slots + Delivered.all().size
+}
+
+// Expects that the consumer took each batch when it was posted, or else as soon as it was free.
+fn expect_prompt_deliveries(delivery_time: Duration) {
+  posted_at = Timeline.posted.calls.flat_map(call => List.filled(call.args.size, call.args.at))
+  var free_at: MonotonicTime? = none, first = 0
+  for call in Timeline.received.calls {
+    expect call.args.at == max(posted_at[first], free_at else posted_at[first])
+    free_at = call.args.at + delivery_time
+    first += call.args.count
+  }
 }
 
 fn expect_no_early_flush(policy: Policy) {
@@ -156,7 +169,7 @@ test "the rules hold for any tuning and timing" (
   expect_every_rule(policy, pauses)
 }
 
-test "each batch is posted at the moment that it's due" (
+test "each batch is posted and delivered at the moment that it's due" (
   threshold: FittingThreshold,
   max_wait: Pause,
   delivery: Pause,
@@ -166,6 +179,7 @@ test "each batch is posted at the moment that it's due" (
   policy = Policy { threshold, max_wait: max_wait.time }
   relay(policy, timings.map(own => own.map(pause => pause.time)), delivery.time)
   expect lateness(policy) == List.filled(posted_batches().size, 0s)
+  expect_prompt_deliveries(delivery.time)
 }
 
 test "a flood waits for a slow consumer, and doesn't crowd out a quiet producer" {
@@ -178,6 +192,13 @@ test "a flood waits for a slow consumer, and doesn't crowd out a quiet producer"
 
   // Only a full ring and the flood's share of the queue were ahead of it.
   expect Delivered.all()[8..11] == [numbered(1, 0), numbered(1, 1), numbered(1, 2)]
+}
+
+test "a producer stays within its share, however long the consumer stalls" {
+  pauses: List<List<Duration>> = [List.filled(20, 0s)]
+  policy = Policy { threshold: 2, max_wait: 1s }
+  always(() => Outbox.queued_by(0) <= slots, () => relay(policy, pauses, delivery_time: 1000h))
+  expect_every_rule(policy, pauses)
 }
 
 test "whenever the producers are stopped, all that they queued is delivered" {

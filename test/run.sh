@@ -15,6 +15,11 @@ seq 1000 > few
 "$PROGRAM" --threshold 4 --slots 4 $(yes few | head -n 200) > out 2> err
 [ "$(sort out | uniq -c | grep -c '^ *200 ')" -eq 1000 ]
 
+# An input that never has to wait for room doesn't keep the sender from its timed flushes.
+"$PROGRAM" --threshold 2000000 --slots 2000000 --max-wait 1ms a > out 2> err
+cmp a out
+[ "$(head -n 1 err | cut -d ' ' -f 4 | tr -d ,)" -gt 1 ]
+
 # A message may be of any length and hold any bytes.
 { head -c 20000000 /dev/zero; printf '\377\r\n'; } > long
 "$PROGRAM" long > out 2> err
@@ -30,9 +35,10 @@ wait_for_line() {
   exit 1
 }
 
-# A named pipe that nobody has opened yet doesn't hold up another one, or its flush.
-mkfifo silent live
-"$PROGRAM" silent live > out 2> err &
+# Named pipes that nobody has opened yet don't hold up another one, or its flush.
+idle=$(seq -f 'idle%.0f' 100)
+mkfifo $idle silent live
+"$PROGRAM" $idle silent live > out 2> err &
 pid=$!
 trap 'kill -KILL $pid 2> /dev/null || true' EXIT
 exec 3> live
@@ -41,6 +47,7 @@ wait_for_line out first
 kill -USR1 $pid
 wait_for_line err '1 message in 1 batch, 1.0 on average'
 echo second > silent
+for name in $idle; do : > "$name"; done
 exec 3>&-
 wait $pid
 printf 'first\nsecond\n' | cmp - out
