@@ -3,6 +3,7 @@
 import cli
 import io
 import sockets
+import system
 import tasks
 import ./batches { MaxWait, Policy, Threshold }
 import ./outbox { MessageQueue, Outbox, Producer }
@@ -75,11 +76,19 @@ fn produce(producer: Producer, input: Path?, share: Size) -> Bool {
     after relay.queue returned _ { io.Reader.read_until called }
   }
 
-  claim before io.Reader.read_until(_, delimiter, _) {
-    delimiter == '\n' and after io.Reader.read_until returned some(_) { relay.queue called }
+  claim before io.Reader.read_until(_, delimiter, max_bytes) {
+    delimiter == '\n'
+      and max_bytes == system.no_limit
+      and after io.Reader.read_until returned some(_) { relay.queue called }
   }
 
   claim after io.Reader.read_until returned some(_) { relay.queue called }
+
+  // Only a cancel excuses an input that wasn't read to its end.
+  claim result
+    == (last io.Reader.read_until returned none
+      or io.Reader.read_until failed io.Error { reason: :canceled, .. }
+      or io.reader_or_stdin failed io.Error { reason: :canceled, .. })
 
   {
     var reader = io.reader_or_stdin(input)
@@ -109,6 +118,11 @@ fn write_lines(messages: [Message]) {
 
 // Relays every input to its end, and returns the exit code.
 fn relay_inputs(inputs: [Path?], policy: Policy, slots: Size) -> u8 {
+  // Each input has a producer, and so a share of the queue, of its own.
+  claim before produce(producer, input, _) {
+    producer < inputs.size and identical(input, inputs[producer])
+  }
+
   with Ring = RingBuffer(slots), Outbox = MessageQueue(producers: inputs.size) {
     // With a ring's worth of the queue, any one producer can fill a batch by itself.
     were_read = relay.run(

@@ -139,6 +139,16 @@ test "an input that can't be read doesn't stop the others" with scenarios {
   })
 }
 
+test "an input that opens but can't be read fails the run, wherever it's listed" with scenarios {
+  arguments = each("folder b", "b folder")
+  with_tool(() => {
+    write_file("folder/file", "")
+    outcome = run_command(arguments)
+    expect outcome.exit_code == 1 and outcome.stdout == "b1\nb2\n"
+    expect outcome.stderr.starts_with("credit-ring: \"folder\": it's a folder\n")
+  })
+}
+
 test "a closed output ends the run, even while an input is open" with scenarios {
   with_tool(() => {
     process = start_command("")

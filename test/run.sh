@@ -25,6 +25,14 @@ cmp a out
 "$PROGRAM" long > out 2> err
 cmp long out
 
+# A full disk is a failed output too.
+if [ -c /dev/full ]; then
+  code=0
+  "$PROGRAM" a > /dev/full 2> err || code=$?
+  [ $code = 3 ]
+  grep -q '^credit-ring: messages were lost: ' err
+fi
+
 # Waits up to 20 seconds for a file to have a line.
 wait_for_line() {
   for _ in $(seq 200); do
