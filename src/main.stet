@@ -20,8 +20,12 @@ claim never uses Stats.record except [sender.run]
 
 // The same goes for the producers and the consumer.
 claim never uses Outbox.add except [relay.queue]
+claim never uses relay.queue except [produce]
 claim never uses Ring.receive except [relay.consume]
 claim never uses Ring.grant except [relay.consume]
+
+// Nothing but messages and --help goes to standard output.
+claim never uses Stdout except [write_lines, cli.read, cli.report]
 
 // The ring, the queue, the batches and the report go by the options that were given.
 claim before RingBuffer.new(slots) {

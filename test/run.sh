@@ -49,7 +49,7 @@ mkfifo $idle silent live
 "$PROGRAM" $idle silent live > out 2> err &
 pid=$!
 trap 'kill -KILL $pid 2> /dev/null || true' EXIT
-exec 3> live
+exec 3<> live  # This doesn't block if the program never opens the pipe.
 echo first >&3
 wait_for_line out first
 kill -USR1 $pid
