@@ -88,6 +88,10 @@ fn produce(producer: Producer, input: Path?, share: Size) -> Bool {
 
   claim after io.Reader.read_until returned some(_) { relay.queue called }
 
+  // It gives up on its input only if opening or reading that failed.
+  claim before io.reader_or_stdin(path) { identical(path, input) }
+  claim result or io.reader_or_stdin failed _ or io.Reader.read_until failed _
+
   // Only a cancel excuses an input that wasn't read to its end.
   claim result
     == (last io.Reader.read_until returned none

@@ -16,7 +16,7 @@ wait_for_report() {
 
 # This line is larger than a pipe, so the consumer can't finish writing it until we read.
 { head -c 2000000 /dev/zero | tr '\0' x; echo; } > wide
-seq 10 > narrow
+seq 30 > narrow
 
 mkfifo live stalled
 "$PROGRAM" --threshold 6 --slots 6 --max-wait 1s live > stalled 2> err &
@@ -28,14 +28,18 @@ cat wide >&4
 wait_for_report '1 message in 1 batch, 1.0 on average' \
   'timed flushes: 1 short of messages, 0 short of credit'
 
-# Five slots are left. The other five messages stay queued, even once they're overdue.
+# Five slots are left. The other lines are held back, even once they're overdue.
 cat narrow >&4
 sleep 2.5
 wait_for_report '6 messages in 2 batches, 3.0 on average' \
   'timed flushes: 1 short of messages, 1 short of credit'
 
-exec 4>&-
+# The producer read more lines than its share of the queue. A stop mustn't lose those.
+kill -TERM $pid
+sleep 0.5
 cat <&3 > out
-wait $pid
+code=0
+wait $pid || code=$?
 trap - EXIT
+[ $code = 143 ]
 cat wide narrow | cmp - out
