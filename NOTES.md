@@ -18,6 +18,7 @@
 - A producer stops reading while it has `--slots` messages queued. A message's wait starts when it's queued, and not while it's still in a pipe.
 - Lines from different inputs are interleaved in the order that they were queued. Nothing marks which input a line came from.
 - A message is any bytes up to a line feed, of any length. Blank lines and repeats count, and a last line without a line feed gets one.
+- At a stop signal, whole lines that were already read are queued and go out, even beyond `--slots`.
 - At a stop signal or a read error, a line that has only partly been read isn't a message, and is dropped.
 - An input that can't be read is reported at once, and the others go on.
 - A file is read up to the size that it had when it was opened. To follow one, pipe in `tail -f`.
