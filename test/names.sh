@@ -6,6 +6,7 @@ set -eu
 seq 200000 > lines
 mkfifo pipe
 ln -s pipe link
+ln pipe hard
 
 # Every line that's written to the pipe has to come out whole, once and in order.
 expect_whole_lines() {
@@ -17,4 +18,17 @@ expect_whole_lines() {
   wait
 }
 
-expect_whole_lines pipe link
+names='pipe ./pipe link hard /dev/stdin /dev/fd/3'
+for first in $names; do
+  for second in $names -; do expect_whole_lines $first /dev/null $second; done
+  expect_whole_lines - $first
+done
+expect_whole_lines $names -
+
+# The same goes for a pipe that has no name of its own.
+cat lines | "$PROGRAM" - /dev/stdin /dev/fd/0 2> err | cmp lines -
+
+# A file has a place for each reader, so each of its names gives all of it.
+ln -s lines same
+"$PROGRAM" lines same - < lines > out 2> err
+[ "$(sort out | uniq -c | grep -c '^ *3 ')" -eq 200000 ]
