@@ -7,6 +7,7 @@ import system
 import tasks
 import ./batches { MaxWait, Policy, Threshold }
 import ./outbox { MessageQueue, Outbox, Producer }
+import ./plumbing
 import ./relay
 import ./ring { Message, Ring, RingBuffer }
 import ./sender
@@ -160,8 +161,9 @@ fn with_reports<R: Owned>(work: fn() -> R) -> R {
 fn main() -> u8 {
   options = cli.read<Options>("credit-ring") catch e { return cli.report(e) }
   policy = Policy { threshold: options.threshold, max_wait: options.max_wait }
-  var inputs = options.inputs.map(input => input.path())
-  if inputs.is_empty() { inputs.push(none) }
+  var named = options.inputs.map(input => input.path())
+  if named.is_empty() { named.push(none) }
+  inputs = plumbing.inputs_to_read(named)
 
   // These signals stop the reading, and what has been read still goes out.
   (exit_code, stopped_by) = with Stats = Tally(policy.threshold) {
