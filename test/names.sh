@@ -32,3 +32,16 @@ cat lines | "$PROGRAM" - /dev/stdin /dev/fd/0 2> err | cmp lines -
 ln -s lines same
 "$PROGRAM" lines same - < lines > out 2> err
 [ "$(sort out | uniq -c | grep -c '^ *3 ')" -eq 200000 ]
+
+# The output is never read back in. The command refuses, before it has written anything.
+expect_refusal() {
+  cp lines merged
+  code=0
+  (ulimit -f 20000; eval "$1") 2> err || code=$?
+  [ $code = 2 ] && grep -q ' is also the output' err && cmp lines merged || {
+    echo "expected a refusal of '$1', but got $code: $(head -n 1 err)"
+    exit 1
+  }
+}
+
+expect_refusal '{ read -r header; "$PROGRAM"; } < merged >> merged'
