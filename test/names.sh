@@ -44,4 +44,21 @@ expect_refusal() {
   }
 }
 
+: > merged
+ln -s merged merged_link
+ln merged merged_hard
+for name in merged ./merged merged_link merged_hard - /dev/stdin /dev/fd/3 /dev/stdout; do
+  expect_refusal '"$PROGRAM" lines $name < merged 3<&0 >> merged'
+  expect_refusal '"$PROGRAM" $name lines < merged 3<&0 1<> merged'
+done
 expect_refusal '{ read -r header; "$PROGRAM"; } < merged >> merged'
+for name in $names -; do
+  expect_refusal 'timeout -s KILL 20 "$PROGRAM" lines $name 1<> pipe < pipe 3<&0'
+done
+
+# An output that the shell has just emptied is harmless, as in `*.log > merged.log`.
+"$PROGRAM" lines merged > merged 2> err
+cmp lines merged
+
+# Nor does a device, such as a terminal, read back what's written to it.
+"$PROGRAM" lines - < /dev/null > /dev/null 2> err
