@@ -22,6 +22,7 @@
 - At a stop signal or a read error, a line that has only partly been read isn't a message, and is dropped.
 - An input that can't be read is reported at once, and the others go on.
 - A pipe or a device is read once, however many of its names are given. A file is read once for each.
+- An input that's also the output's file or pipe is refused before anything is read. If it's an empty file, as in `*.log > merged.log`, it's just skipped.
 - A file is read up to the size that it had when it was opened. To follow one, pipe in `tail -f`.
 - If the output fails, the run ends at once, and what's queued or in the ring is lost. The report counts what was posted to the ring.
 - The report counts from the start of the run. A flush is "short of credit" if the credit was below the threshold, even if the messages were too.

@@ -163,7 +163,9 @@ fn main() -> u8 {
   policy = Policy { threshold: options.threshold, max_wait: options.max_wait }
   var named = options.inputs.map(input => input.path())
   if named.is_empty() { named.push(none) }
-  inputs = plumbing.inputs_to_read(named)
+  inputs = plumbing.inputs_to_read(named) catch e {
+    return io.report(2, "credit-ring: the input {e.name} is also the output")
+  }
 
   // These signals stop the reading, and what has been read still goes out.
   (exit_code, stopped_by) = with Stats = Tally(policy.threshold) {

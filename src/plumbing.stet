@@ -1,6 +1,8 @@
 // Finds out which names lead to one pipe or file, however they're spelled.
 import io
 
+pub data InputIsOutput { name: Text }
+
 // Returns none if it can't tell. If that's an input, its producer reports why.
 fn look_up(path: Path) -> io.Stat? {
   io.stat(path) catch _ { none }
@@ -10,11 +12,19 @@ fn look_up(path: Path) -> io.Stat? {
 fn is_stream(stat: io.Stat) -> Bool { stat.kind is :pipe | :socket | :char_device }
 
 // Returns the inputs that need a producer, where none stands for standard input. A stream gets only
-// one, since two would each read parts of its lines.
+// one, since two would each read parts of its lines. Fails if messages would be read back in.
 pub fn inputs_to_read(named: [Path?]) -> List<Path?> {
+  output = look_up("/dev/stdout")
   var inputs = List<Path?>(), streams = Set<(Int, Int)>()
   for input in named {
     if look_up(input else "/dev/stdin") is some(stat) {
+      // A terminal or a socket can be both, since it doesn't read back what's written to it.
+      if stat.kind is :file | :pipe and output is some(written) and stat.is_same_file(written) {
+        // The shell has just emptied it, as in `*.log > merged.log`.
+        if stat.kind is :file and stat.size == 0 { continue }
+        fail InputIsOutput { name: input?.display() else "-" }
+      }
+
       if is_stream(stat) and not streams.add((stat.device, stat.inode)) { continue }
     }
 
