@@ -1,0 +1,30 @@
+#!/bin/sh
+# Checks that what the built program, $PROGRAM, says on standard error doesn't disturb its messages.
+set -eu
+trap 'kill -KILL $pid 2> /dev/null || true' EXIT
+
+# Each line is larger than a pipe, so the consumer is nearly always in the middle of one.
+{ head -c 200000 /dev/zero | tr '\0' x; echo; } > line
+for _ in $(seq 40); do cat line; done > wide
+mkfifo both
+
+# Sends the output and the errors down one pipe, and runs a command once the consumer has stalled.
+# Every message has to be whole. The other arguments are the exit code, a notice and its count.
+expect_whole_messages() {
+  cp wide input
+  "$PROGRAM" --threshold 1 --slots 4 input > both 2>&1 &
+  pid=$!
+  exec 3< both
+  dd bs=1 count=1 <&3 > out 2> /dev/null
+  eval "$1"
+  sleep 0.3
+  cat <&3 >> out
+  code=0
+  wait $pid || code=$?
+  [ $code = "$2" ]
+  grep xx out | uniq | cmp - line || { echo "a message was torn after '$1'"; exit 1; }
+  [ "$(grep -c -- "$3" out)" = "$4" ]
+}
+
+expect_whole_messages 'kill -USR1 $pid' 0 '^timed flushes: ' 2
+trap - EXIT
