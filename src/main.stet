@@ -6,6 +6,7 @@ import sockets
 import system
 import tasks
 import ./batches { MaxWait, Policy, Threshold }
+import ./notices { Notices }
 import ./outbox { MessageQueue, Outbox, Producer }
 import ./plumbing
 import ./relay
@@ -27,6 +28,10 @@ claim never uses Ring.grant except [relay.consume]
 
 // Nothing but messages and --help goes to standard output.
 claim never uses Stdout except [write_lines, cli.read, cli.report]
+
+// Once the options are accepted, only notices go to standard error, which may be the same stream.
+claim never uses Stderr except [Notices.print]
+claim never uses Log except [cli.read, cli.report]
 
 // The ring, the queue, the batches and the report go by the options that were given.
 claim before RingBuffer.new(slots) {

@@ -33,3 +33,10 @@ pub fn inputs_to_read(named: [Path?]) -> List<Path?> {
 
   inputs
 }
+
+// Returns true if standard error leads to the same place as standard output, as after `2>&1`.
+pub fn errors_share_output() -> Bool {
+  look_up("/dev/stdout") is some(output)
+    and look_up("/dev/stderr") is some(errors)
+    and errors.is_same_file(output)
+}

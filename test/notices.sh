@@ -27,4 +27,6 @@ expect_whole_messages() {
 }
 
 expect_whole_messages 'kill -USR1 $pid' 0 '^timed flushes: ' 2
+expect_whole_messages 'kill -TERM $pid; sleep 0.3; kill -USR1 $pid' 143 '^timed flushes: ' 2
+expect_whole_messages ': > input' 1 '^credit-ring: "input": ' 1
 trap - EXIT
