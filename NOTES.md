@@ -26,4 +26,5 @@
 - A file is read up to the size that it had when it was opened. To follow one, pipe in `tail -f`.
 - If the output fails, the run ends at once, and what's queued or in the ring is lost. The report counts what was posted to the ring.
 - The report counts from the start of the run. A flush is "short of credit" if the credit was below the threshold, even if the messages were too.
+- If standard error leads to the same place as the output, as after `2>&1`, a report or an error comes between messages, and so waits while the consumer is stalled.
 - Nothing is saved, so killing the command loses what's queued.

@@ -26,12 +26,11 @@ claim never uses relay.queue except [produce]
 claim never uses Ring.receive except [relay.consume]
 claim never uses Ring.grant except [relay.consume]
 
-// Nothing but messages and --help goes to standard output.
-claim never uses Stdout except [write_lines, cli.read, cli.report]
+// Nothing but messages and --help goes to standard output, unless standard error leads there too.
+claim never uses Stdout except [write_lines, Notices.print, cli.read, cli.report]
 
-// Once the options are accepted, only notices go to standard error, which may be the same stream.
-claim never uses Stderr except [Notices.print]
-claim never uses Log except [cli.read, cli.report]
+// After the options, only notices go to standard error. This covers `Stderr` as well as the log.
+claim never uses Log except [Notices.print, cli.read, cli.report]
 
 // The ring, the queue, the batches and the report go by the options that were given.
 claim before RingBuffer.new(slots) {
@@ -73,7 +72,7 @@ Options is cli.Cli {
 
 // Queues each line of the input. Returns false if it couldn't be read, which doesn't stop the other
 // producers.
-fn produce(producer: Producer, input: Path?, share: Size) -> Bool {
+fn produce(producer: Producer, input: Path?, share: Size, notices: Notices) -> Bool {
   // Each line that's read is queued once and unchanged, before the next is read.
   claim before relay.queue(owner, message, limit) {
     owner == producer
@@ -109,7 +108,7 @@ fn produce(producer: Producer, input: Path?, share: Size) -> Bool {
     while reader.read_until('\n') is some(line) { relay.queue(producer, line, share) }
   } catch e {
     if e.reason is :canceled { return true }
-    Log.line("credit-ring: {e}")
+    notices.print("credit-ring: {e}")
     return false
   }
 
@@ -131,9 +130,9 @@ fn write_lines(messages: [Message]) {
 }
 
 // Relays every input to its end, and returns the exit code.
-fn relay_inputs(inputs: [Path?], policy: Policy, slots: Size) -> u8 {
+fn relay_inputs(inputs: [Path?], policy: Policy, slots: Size, notices: Notices) -> u8 {
   // Each input has a producer, and so a share of the queue, of its own.
-  claim before produce(producer, input, _) {
+  claim before produce(producer, input, _, _) {
     producer < inputs.size and identical(input, inputs[producer])
   }
 
@@ -141,10 +140,11 @@ fn relay_inputs(inputs: [Path?], policy: Policy, slots: Size) -> u8 {
     // With a ring's worth of the queue, any one producer can fill a batch by itself.
     were_read = relay.run(
       policy,
-      () => tasks.map_index(inputs.size, at => produce(at, inputs[at], share: slots)),
+      () => tasks.map_index(inputs.size, at => produce(at, inputs[at], share: slots, notices)),
       write_lines,
     ) catch e {
-      return io.report(3, "credit-ring: messages were lost: {e}")
+      notices.print("credit-ring: messages were lost: {e}")
+      return 3
     }
 
     if were_read.has(false) { 1 } else { 0 }
@@ -152,13 +152,13 @@ fn relay_inputs(inputs: [Path?], policy: Policy, slots: Size) -> u8 {
 }
 
 // Runs `work`, and prints the report at each SIGUSR1 and at the end.
-fn with_reports<R: Owned>(work: fn() -> R) -> R {
+fn with_reports<R: Owned>(notices: Notices, work: fn() -> R) -> R {
   sockets.receive_signals([:usr1], signals => {
     outcome = tasks.cancel_when(work, () => {
-      while signals.next() is not none { io.print_error(Stats.report()) }
+      while signals.next() is not none { notices.print(Stats.report()) }
     })
 
-    io.print_error(Stats.report())
+    notices.print(Stats.report())
     outcome
   })
 }
@@ -166,16 +166,18 @@ fn with_reports<R: Owned>(work: fn() -> R) -> R {
 fn main() -> u8 {
   options = cli.read<Options>("credit-ring") catch e { return cli.report(e) }
   policy = Policy { threshold: options.threshold, max_wait: options.max_wait }
+  notices = Notices()
   var named = options.inputs.map(input => input.path())
   if named.is_empty() { named.push(none) }
   inputs = plumbing.inputs_to_read(named) catch e {
-    return io.report(2, "credit-ring: the input {e.name} is also the output")
+    notices.print("credit-ring: {e}")
+    return 2
   }
 
   // These signals stop the reading, and what has been read still goes out.
   (exit_code, stopped_by) = with Stats = Tally(policy.threshold) {
-    with_reports(() => sockets.until_signal([:int, :term, :hup], forever, () => {
-      relay_inputs(inputs, policy, options.slots)
+    with_reports(notices, () => sockets.until_signal([:int, :term, :hup], forever, () => {
+      relay_inputs(inputs, policy, options.slots, notices)
     }))
   }
 

@@ -1,7 +1,11 @@
 // Finds out which names lead to one pipe or file, however they're spelled.
 import io
 
-pub data InputIsOutput { name: Text }
+pub type InputIsOutput { name: Text }
+
+pub InputIsOutput is Shown {
+  fn text(self) -> LogLine { "the input {@name} is also the output" }
+}
 
 // Returns none if it can't tell. If that's an input, its producer reports why.
 fn look_up(path: Path) -> io.Stat? {
