@@ -29,4 +29,38 @@ expect_whole_messages() {
 expect_whole_messages 'kill -USR1 $pid' 0 '^timed flushes: ' 2
 expect_whole_messages 'kill -TERM $pid; sleep 0.3; kill -USR1 $pid' 143 '^timed flushes: ' 2
 expect_whole_messages ': > input' 1 '^credit-ring: "input": ' 1
+
+# Waits up to 20 seconds for the output to end with this line.
+wait_for_output() {
+  for _ in $(seq 200); do
+    if [ "$(tail -n 1 out)" = "$1" ]; then return; fi
+    sleep 0.1
+  done
+  echo "the message '$1' was held back"
+  exit 1
+}
+
+# Fills standard error, and runs a command. Messages have to flow while nobody reads it, and the
+# notices have to come once somebody does. The other arguments are as above.
+expect_flow() {
+  "$PROGRAM" live > out 2> errors &
+  pid=$!
+  exec 3< errors 4> live
+  cat wide > errors 4>&- &
+  echo before >&4
+  wait_for_output before
+  eval "$1"
+  sleep 0.3
+  echo after >&4
+  wait_for_output after
+  exec 4>&-
+  cat <&3 > err
+  code=0
+  wait $pid || code=$?
+  [ $code = "$2" ]
+  [ "$(grep -c -- "$3" err)" = "$4" ]
+}
+
+mkfifo live errors
+expect_flow 'kill -USR1 $pid' 0 'timed flushes: ' 2
 trap - EXIT
