@@ -40,13 +40,16 @@ wait_for_output() {
   exit 1
 }
 
-# Fills standard error, and runs a command. Messages have to flow while nobody reads it, and the
-# notices have to come once somebody does. The other arguments are as above.
+# Starts a run whose standard error is full, and runs a command once a message has come through.
+# Messages have to flow while nobody reads the notices, and those have to come once somebody does.
+# The next arguments are as above, and the last may be another input.
 expect_flow() {
-  "$PROGRAM" live > out 2> errors &
+  cat wide > errors &
+  exec 3< errors
+  sleep 0.3
+  "$PROGRAM" live ${5-} > out 2> errors &
   pid=$!
-  exec 3< errors 4> live
-  cat wide > errors 4>&- &
+  exec 4> live
   echo before >&4
   wait_for_output before
   eval "$1"
@@ -62,5 +65,6 @@ expect_flow() {
 }
 
 mkfifo live errors
+expect_flow : 1 'credit-ring: "missing": ' 1 missing
 expect_flow 'kill -USR1 $pid' 0 'timed flushes: ' 2
 trap - EXIT
