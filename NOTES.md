@@ -27,4 +27,5 @@
 - If the output fails, the run ends at once, and what's queued or in the ring is lost. The report counts what was posted to the ring.
 - The report counts from the start of the run. A flush is "short of credit" if the credit was below the threshold, even if the messages were too.
 - If standard error leads to the same place as the output, as after `2>&1`, a report or an error comes between messages, and so waits while the consumer is stalled.
+- Otherwise messages keep flowing while nobody reads standard error, but the command doesn't end until its report has been written.
 - Nothing is saved, so killing the command loses what's queued.

@@ -31,6 +31,8 @@ claim never uses Stdout except [write_lines, Notices.print, cli.read, cli.report
 
 // After the options, only notices go to standard error. This covers `Stderr` as well as the log.
 claim never uses Log except [Notices.print, cli.read, cli.report]
+claim never uses Exec except [Notices.new]
+claim never uses Net except [Notices.print]
 
 // The ring, the queue, the batches and the report go by the options that were given.
 claim before RingBuffer.new(slots) {

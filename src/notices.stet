@@ -1,21 +1,43 @@
 // Prints reports and errors to standard error, without disturbing the messages.
+import exec
 import io
+import net
 import tasks
 import ./plumbing
 
-pub type Notices { shares_output: Bool }
+type Route =
+  | with_output         // Standard error leads to the same place as standard output.
+  | stream(net.ConnId)  // Its reader may stall, and a write to this holds up only its own task.
+  | direct              // A write blocks every task, which is fine for a file.
 
-pub fn Notices.new() -> Notices { Notices { shares_output: plumbing.errors_share_output() } }
+pub type Notices { route: Route }
+
+// Make only one, since each may open a descriptor.
+pub fn Notices.new() -> Notices {
+  claim (result.route is :with_output) == plumbing.errors_share_output returned true
+  claim before Exec.standard_stream(stream) { stream == :error }
+
+  if plumbing.errors_share_output() { return Notices { route: :with_output } }
+  if plumbing.errors_may_stall() and Exec.standard_stream(:error) is :ok(errors) {
+    return Notices { route: :stream(errors) }
+  }
+
+  Notices { route: :direct }
+}
 
 // Prints the text and a line feed, even after a stop signal. A failure has nowhere to be reported.
 pub fn Notices.print(self, text: Str) {
   // A notice goes by standard output just when that's where standard error leads.
-  claim if @shares_output { io.print_error never called } else { io.write_stdout never called }
-
-  if @shares_output {
-    // This takes turns with the consumer's writes, so it can't land inside a message.
-    tasks.uncanceled(forever, () => io.write_stdout("{text}\n") catch _ {})
+  claim if @route is :with_output {
+    io.print_error never called and Net.write never called
   } else {
-    io.print_error(text)
+    io.write_stdout never called
   }
+
+  tasks.uncanceled(forever, () => match @route {
+    // This takes turns with the consumer's writes, so it can't land inside a message.
+    :with_output => io.write_stdout("{text}\n") catch _ {}
+    :stream(errors) => _ = Net.write(errors, "{text}\n")
+    :direct => io.print_error(text)
+  })
 }

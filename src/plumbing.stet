@@ -44,3 +44,5 @@ pub fn errors_share_output() -> Bool {
     and look_up("/dev/stderr") is some(errors)
     and errors.is_same_file(output)
 }
+
+pub fn errors_may_stall() -> Bool { look_up("/dev/stderr") is some(errors) and is_stream(errors) }
