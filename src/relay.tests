@@ -221,3 +221,14 @@ test "a failed delivery stops the producers and the sender" {
   ) fails Unplugged {}
   expect Ring.grant never called
 }
+
+test "a producer that never has to wait still gives the other tasks their turns" {
+  flood = 100_000
+  _ = tasks.all(
+    () => for _ in 0..flood { queue(0, [], share: flood + 1) },
+    () => {
+      _ = tasks.sleep(0s)
+      expect Outbox.queued_by(0) < flood
+    },
+  )
+}
