@@ -32,8 +32,15 @@ pub type Tally {
   short_of_credit: Int = 0,
   short_of_messages: Int = 0,
 }
+  claim every method { @threshold == old @threshold }
 
-pub fn Tally.new(threshold: Threshold) -> Tally { Tally { threshold } }
+pub fn Tally.new(threshold: Threshold) -> Tally {
+  claim result.threshold == threshold and result.messages == 0
+  claim result.short_of_credit == 0 and result.short_of_messages == 0
+  claim result.batches.values().sum() == 0
+
+  Tally { threshold }
+}
 
 // Counts a batch that was posted against this much credit.
 pub fn Tally.record(edit self, size: Size, credit: Size) {
