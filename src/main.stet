@@ -28,6 +28,7 @@ claim never uses Ring.grant except [relay.consume]
 
 // Nothing but messages and --help goes to standard output, unless standard error leads there too.
 claim never uses Stdout except [write_lines, Notices.print, cli.read, cli.report]
+claim before write_lines inside relay.hand_over { true }  // Only a delivery may call it.
 
 // After the options, only notices go to standard error. This covers `Stderr` as well as the log.
 claim never uses Log except [Notices.print, cli.read, cli.report]
