@@ -1,22 +1,25 @@
 # Notes
 
 ## Open questions
-- **Where does the consumer live?** The spec doesn't say. Here it's a task of the same command, which writes each message to standard output. Each input is a producer, and each line is a message.
-- **Should the last partial batch go out as soon as the inputs end?** The spec allows a small batch only as a timed flush, so it waits like any other. A run can therefore end up to `--max-wait` after its inputs do. That goes for a stop signal too, so a supervisor that kills the command sooner than that loses the batch. Flushing at once would prevent it.
-- **What if a message is overdue and there's no credit?** Credit wins. The message goes out with the first credit that's granted, however little.
-- **Is a last line without a line feed a message?** Here it is, and it gets one. So if a log is still being written, or a pipe's writer dies, half of a line goes out as if it were whole: `temp=1` for `temp=105`. Dropping it would lose the last line of a finished file that has no line feed.
-- **Should a file that's rewritten during a run be an error?** It's one only if a read finds the file shorter. If it's emptied and has grown again by then, old and new bytes are joined into one line, with no warning. Failing at any change would also fail a log that has only grown.
-- **Should a named pipe outlive its writers?** Here its input ends when the last writer closes it, as with `cat`, and a later writer blocks. Keeping it open would suit producers that come and go, but only a signal could then end the run.
+- **What should give way if the settings keep changing while nobody reads standard error?** A change has to apply at once, its report has to be printed, and memory mustn't grow with periods, which can't all hold forever. Here changes apply at once until 1,000 notices are waiting to be printed. The next reading then waits for room, so no period's report is lost. Dropping reports would keep the changes prompt instead.
 
 ## Rules that must always hold
 1. Every message is posted exactly once.
 2. Messages are posted in the order that they were queued.
 3. Each post follows its own fresh credit read, and is never larger than the credit that the read returned.
 4. The ring never overflows: the total posted never exceeds the total credit granted.
-5. A batch is at least the threshold, unless its oldest message has waited too long.
+5. Each batch is planned by one valid pair of settings, the pair then in force. It reaches that threshold unless its oldest message has waited that max-wait.
 6. A message that has waited too long isn't held back while there's credit for it.
+7. Every posted message and batch is counted in exactly one period, so the periods add up to the whole run.
+8. Memory doesn't grow with messages or periods.
 
 ## Other rules that a user would notice
+- The consumer is a task of the same command, which writes each message to standard output. Each input is a producer, and each line is a message.
+- The last partial batch waits for its timed flush like any other, even after a stop signal. So a run can end up to max-wait after its inputs do, and a supervisor that kills it sooner loses that batch.
+- An overdue message still needs credit. It goes out with the first that's granted, however little.
+- A last line without a line feed is a message, and gets one, even if its writer hadn't finished it.
+- A file that's rewritten during a run is an error only if a read finds it shorter. If it has grown again by then, old and new bytes are joined with no warning.
+- A named pipe's input ends when its last writer closes it, as with `cat`, and a later writer blocks.
 - A batch is as large as the queue and the credit allow, so it may be well above the threshold.
 - A producer stops reading while it has `--slots` messages queued. A message's wait starts when it's queued, and not while it's still in a pipe.
 - Lines from different inputs are interleaved in the order that they were queued. Nothing marks which input a line came from.
@@ -28,7 +31,13 @@
 - An input that's also the output's file or pipe is refused before anything is read. If it's an empty file, as in `*.log > merged.log`, it's just skipped.
 - A file is read up to the size that it had when it was opened. To follow one, pipe in `tail -f`.
 - If the output fails, the run ends at once, and what's queued or in the ring is lost. The report counts what was posted to the ring.
-- The report counts from the start of the run. A flush is "short of credit" if the credit was below the threshold, even if the messages were too.
+- The report counts from the start of the current period, apart from its last two lines. A flush is "short of credit" if the credit was below the threshold, even if the messages were too.
+- The report's times are rounded to the nearest tenth of a millisecond, and a tie goes up.
+- A value in the settings file is the rest of its line, so `max-wait 1min 30s` works, and a comment can't follow a value.
+- The settings file's lines end with a line feed alone. A carriage return or a byte-order mark makes a line wrong, but a comment may hold any bytes.
+- The settings file is opened by its name at each reading, so it may be replaced, or be a link to a regular file.
+- Settings are compared by value, so going from `1s` to `1000ms` changes nothing.
 - If standard error leads to the same place as the output, as after `2>&1`, a report or an error comes between messages, and so waits while the consumer is stalled.
 - Otherwise messages keep flowing while nobody reads standard error, but the command doesn't end until its report has been written.
+- What the signals print comes in the order that they were handled. A SIGUSR1 report that's still waiting to be printed is replaced if the next signal asks for another.
 - Nothing is saved, so killing the command loses what's queued.
