@@ -8,17 +8,17 @@ import tasks
 import ./batches { MaxWait, Policy, Threshold }
 import ./notices { Notices }
 import ./outbox { MessageQueue, Outbox, Producer }
+import ./periods { CurrentPeriod, Period }
 import ./plumbing
 import ./relay
 import ./ring { Message, Ring, RingBuffer }
 import ./sender
-import ./stats { Stats, Tally }
 
 // Only the sender moves messages, so its claims cover every batch.
 claim never uses Ring.post except [sender.run]
 claim never uses Outbox.take_oldest except [sender.run]
 claim never uses Ring.close except [sender.run]
-claim never uses Stats.record except [sender.run]
+claim never uses CurrentPeriod.record except [sender.run]
 
 // The same goes for the producers and the consumer.
 claim never uses Outbox.add except [relay.queue]
@@ -44,14 +44,10 @@ claim before relay.queue(_, _, share) {
   any cli.read<Options> returned options { share == options.slots }
 }
 
-claim before relay.run(policy, _, _) {
+claim before Period.first(policy, _) {
   any cli.read<Options> returned options {
     policy.threshold == options.threshold and policy.max_wait == options.max_wait
   }
-}
-
-claim before Tally.new(threshold) {
-  any cli.read<Options> returned options { threshold == options.threshold }
 }
 
 type Slots = Int where 1 <= it <= 1 << 56  // This is any Size but 0.
@@ -133,35 +129,32 @@ fn write_lines(messages: [Message]) {
 }
 
 // Relays every input to its end, and returns the exit code.
-fn relay_inputs(inputs: [Path?], policy: Policy, slots: Size, notices: Notices) -> u8 {
+fn relay_inputs(inputs: [Path?], slots: Size, notices: Notices) -> u8 {
   // Each input has a producer, and so a share of the queue, of its own.
   claim before produce(producer, input, _, _) {
     producer < inputs.size and identical(input, inputs[producer])
   }
 
-  with Ring = RingBuffer(slots), Outbox = MessageQueue(producers: inputs.size) {
-    // With a ring's worth of the queue, any one producer can fill a batch by itself.
-    were_read = relay.run(
-      policy,
-      () => tasks.map_index(inputs.size, at => produce(at, inputs[at], share: slots, notices)),
-      write_lines,
-    ) catch e {
-      notices.print("credit-ring: messages were lost: {e}")
-      return 3
-    }
-
-    if were_read.has(false) { 1 } else { 0 }
+  // With a ring's worth of the queue, any one producer can fill a batch by itself.
+  were_read = relay.run(
+    () => tasks.map_index(inputs.size, at => produce(at, inputs[at], share: slots, notices)),
+    write_lines,
+  ) catch e {
+    notices.print("credit-ring: messages were lost: {e}")
+    return 3
   }
+
+  if were_read.has(false) { 1 } else { 0 }
 }
 
 // Runs `work`, and prints the report at each SIGUSR1 and at the end.
 fn with_reports<R: Owned>(notices: Notices, work: fn() -> R) -> R {
   sockets.receive_signals([:usr1], signals => {
     outcome = tasks.cancel_when(work, () => {
-      while signals.next() is not none { notices.print(Stats.report()) }
+      while signals.next() is not none { notices.print(periods.report()) }
     })
 
-    notices.print(Stats.report())
+    notices.print(periods.report())
     outcome
   })
 }
@@ -177,10 +170,12 @@ fn main() -> u8 {
     return 2
   }
 
-  // These signals stop the reading, and what has been read still goes out.
-  (exit_code, stopped_by) = with Stats = Tally(policy.threshold) {
+  (exit_code, stopped_by) = with Ring = RingBuffer(options.slots),
+      Outbox = MessageQueue(producers: inputs.size),
+      CurrentPeriod = Period.first(policy, Clock.monotonic()) {
+    // These signals stop the reading, and what has been read still goes out.
     with_reports(notices, () => sockets.until_signal([:int, :term, :hup], forever, () => {
-      relay_inputs(inputs, policy, options.slots, notices)
+      relay_inputs(inputs, options.slots, notices)
     }))
   }
 

@@ -115,7 +115,17 @@ test "the threshold and the wait decide when live input comes out" with scenario
 
 test "a run ends with a report of its batches" with scenarios {
   with_tool(() => {
-    expect run_command("") == CommandResult { stderr: "no batches were posted\n" }
+    sim.set_max_delay(0ms)
+    expect run_command("") == CommandResult {
+      stderr: """
+        no batches were posted
+        period 1: threshold 32, max-wait 100.0 ms, lasted 0.0 ms
+        queued now: 0
+        whole run: 0 messages in 0 batches
+
+        """,
+    }
+
     expect run_command("-t 2 -s 2 a").stderr == """
       3 messages in 2 batches, 1.5 on average
       timed flushes: 1 short of messages, 0 short of credit
@@ -126,6 +136,9 @@ test "a run ends with a report of its batches" with scenarios {
         75-99%       0
         100-199%     1
         200% or more 0
+      period 1: threshold 2, max-wait 100.0 ms, lasted 100.0 ms
+      queued now: 0
+      whole run: 3 messages in 2 batches
 
       """
   })
@@ -199,13 +212,20 @@ test "the drain after a signal has no time limit" with scenarios {
 test "only Ctrl-C cuts short the drain after a signal" with scenarios {
   first = each(Stop.all)
   with_tool(() => {
+    sim.set_max_delay(0ms)
     process = start_with_backlog("-")
     process.signal(first.signal)
     _ = tasks.sleep(1s)
     process.signal(:term)
     process.signal(:hup)
     process.signal(:usr1)
-    expect process.wait_for_exit(1s) is none and process.stderr() == "no batches were posted\n"
+    expect process.wait_for_exit(1s) is none and process.stderr() == """
+      no batches were posted
+      period 1: threshold 32, max-wait 60000.0 ms, lasted 2000.0 ms
+      queued now: 2
+      whole run: 0 messages in 0 batches
+
+      """
 
     process.signal(:int)
     expect process.wait_for_exit(1s) == 130 and process.stdout() == ""
@@ -242,7 +262,7 @@ test "SIGUSR1 prints the report so far, and the run goes on" with scenarios {
 
     process.signal(:usr1)
     _ = tasks.sleep(1s)
-    expect process.stderr().count("2 messages in 1 batch") == 2
+    expect process.stderr().count("2 messages in 1 batch, ") == 2
 
     process.type_text("3\n")
     process.close_input()

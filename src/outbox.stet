@@ -9,6 +9,7 @@ pub type Producer = Size
 pub port Outbox {
   add(producer: Producer, take message: Message, now: MonotonicTime)
   queued_by(producer: Producer) readonly -> Int
+  size() readonly -> Size
 
   // Returns none if nothing is queued.
   backlog(now: MonotonicTime) readonly -> Backlog?
@@ -62,6 +63,12 @@ pub MessageQueue is Outbox {
     claim result == @entries_of(producer)
 
     @counts[producer]
+  }
+
+  fn size(self) -> Size {
+    claim result == @entries.size
+
+    @entries.size
   }
 
   fn backlog(self, now: MonotonicTime) -> Backlog? {

@@ -1,6 +1,5 @@
 // Runs the producers, the sender and the consumer side by side.
 import tasks
-import ./batches { Policy }
 import ./outbox { Outbox, Producer }
 import ./ring { Message, Ring }
 import ./sender
@@ -73,13 +72,7 @@ fn consume<E>(deliver: fn([Message]) fails E) {
 
 // Returns the result of `produce`, once everything that it queued has been delivered. A cancel only
 // reaches `produce`, so that it loses no message. If `deliver` fails, `produce` is canceled.
-pub fn run<R: Owned, E>(
-  policy: Policy,
-  produce: fn() -> R,
-  deliver: concurrent fn([Message]) fails E,
-) -> R {
-  claim before sender.run(used) { used == policy }
-
+pub fn run<R: Owned, E>(produce: fn() -> R, deliver: concurrent fn([Message]) fails E) -> R {
   (produced, _) = tasks.all(
     () => {
       outcome = produce()
@@ -87,7 +80,7 @@ pub fn run<R: Owned, E>(
       outcome
     },
     () => tasks.uncanceled(forever, () => {
-      _ = tasks.all(() => sender.run(policy), () => consume(deliver))
+      _ = tasks.all(() => sender.run(), () => consume(deliver))
     }),
   )
 

@@ -1,8 +1,9 @@
 import sim
+import ./batches { Policy }
 import ./helpers { expect_fresh_credit_reads, posted_batches }
 import ./outbox { MessageQueue }
+import ./periods { CurrentPeriod, Period }
 import ./ring { RingBuffer }
-import ./stats { Stats, Tally }
 
 const slots = 4
 const producers = 3
@@ -36,7 +37,7 @@ TimedRing is Ring {
 }
 
 with Ring = RingBuffer(slots), Outbox = MessageQueue(producers), Delivered = Deliveries {}
-with Stats = Tally(threshold: 1)
+with CurrentPeriod = Period.first(Policy { threshold: 1, max_wait: 1s }, Clock.monotonic())
 
 fn numbered(producer: Producer, number: Int) -> Message { [u8(producer), u8(number)] }
 
@@ -52,9 +53,8 @@ fn produce(producer: Producer, pauses: [Duration]) {
 // Runs a producer for each list of pauses, and a consumer that takes `delivery_time` at each
 // wakeup.
 fn relay(policy: Policy, pauses: [List<Duration>], delivery_time: Duration) {
-  with Ring = TimedRing {} {
+  with Ring = TimedRing {}, CurrentPeriod = Period.first(policy, Clock.monotonic()) {
     run(
-      policy,
       () => tasks.each_index(pauses.size, producer => produce(producer, pauses[producer])),
       messages => {
         Timeline.received(Clock.monotonic(), messages.size)
@@ -128,7 +128,8 @@ fn expect_every_rule(policy: Policy, pauses: [List<Duration>]) {
   }
 
   expect_no_early_flush(policy)
-  expect Stats.record.calls.map(call => call.args.size) == posted_batches().map(batch => batch.size)
+  expect CurrentPeriod.record.calls.map(call => call.args.size)
+    == posted_batches().map(batch => batch.size)
 
   queued = Outbox.add.calls.map(call => call.args.message)
   expect posted_batches().flat_map(batch => batch) == queued
@@ -214,11 +215,7 @@ test "whenever the producers are stopped, all that they queued is delivered" {
 type Unplugged {}
 
 test "a failed delivery stops the producers and the sender" {
-  expect run(
-    Policy { threshold: 1, max_wait: 1s },
-    () => produce(0, List.filled(20, 0s)),
-    _ => fail Unplugged {},
-  ) fails Unplugged {}
+  expect run(() => produce(0, List.filled(20, 0s)), _ => fail Unplugged {}) fails Unplugged {}
   expect Ring.grant never called
 }
 

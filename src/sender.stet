@@ -3,8 +3,8 @@
 import tasks
 import ./batches { Policy }
 import ./outbox { Outbox }
+import ./periods { CurrentPeriod }
 import ./ring { Ring }
-import ./stats { Stats }
 import ./wakeups
 
 type Round =
@@ -48,8 +48,8 @@ fn run_round(policy: Policy) -> Round {
   claim (result is :posted) == Ring.post called
 
   // The report counts each batch once, against the credit that it was planned with.
-  claim Stats.record.calls.size == if result is :posted { 1 } else { 0 }
-  claim before Stats.record(size, recorded) {
+  claim CurrentPeriod.record.calls.size == if result is :posted { 1 } else { 0 }
+  claim before CurrentPeriod.record(size, recorded) {
     last Outbox.take_oldest returned taken
       and size == taken.size
       and last Ring.credit returned credit
@@ -91,24 +91,36 @@ fn run_round(policy: Policy) -> Round {
     Outbox.take_oldest(size)
   }
 
-  Stats.record(batch.size, credit)
+  CurrentPeriod.record(batch.size, credit)
   Ring.post(batch)
   :posted
 }
 
+// Tasks switch only at waits, so no other task runs during this round.
+fn without_waiting(round: nonblocking fn() -> Round) -> Round { round() }
+
 // Posts every message until the outbox is closed and empty, and then closes the ring.
-pub fn run(policy: Policy) {
+pub fn run() {
   claim never uses Ring.post except [run_round]
   claim never uses Outbox.take_oldest except [run_round]
-  claim never uses Stats.record except [run_round]
-  claim before run_round(used) { used == policy }
+  claim never uses CurrentPeriod.record except [run_round]
+
+  // Each round goes by the settings that are in force as it starts.
+  claim before run_round(used) {
+    last CurrentPeriod.policy returned in_force and used == in_force
+  }
+
+  claim before run_round {
+    after run_round returned _ { CurrentPeriod.policy called }
+  }
 
   // The ring is closed once the last message has been posted, and no sooner.
   claim before Ring.close { last run_round returned :finished }
   claim if succeeds { Ring.close called }
 
   loop {
-    match run_round(policy) {
+    // The period can't end between planning a batch by its settings and counting that batch.
+    match without_waiting(() => run_round(CurrentPeriod.policy())) {
       :posted => {}
       // A round never waits, so no wake can be missed between it and this wait.
       :idle(at_most) => _ = wakeups.sender.wait(at_most)

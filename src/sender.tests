@@ -2,18 +2,18 @@
 import sim
 import ./helpers { expect_fresh_credit_reads, messages, posted_batches }
 import ./outbox { MessageQueue }
+import ./periods { Period }
 import ./ring { RingBuffer }
-import ./stats { Tally }
 
 const policy = Policy { threshold: 3, max_wait: 100ms }
 
 with Ring = RingBuffer(slots: 5),
   Outbox = MessageQueue(producers: 1),
-  Stats = Tally(policy.threshold)
+  CurrentPeriod = Period.first(policy, Clock.monotonic())
 
 fn beside_sender(scene: fn()) {
   sim.set_max_delay(0ms)
-  tasks.cancel_when(scene, () => run(policy) catch _ {})
+  tasks.cancel_when(scene, () => run() catch _ {})
   expect_fresh_credit_reads()
 }
 
@@ -87,12 +87,12 @@ test "the report tells a flush that was short of credit from one that was short 
   beside_sender(() => {
     add("a b")
     expect posts_after(1s) == "a b"
-    expect Stats.report().contains("1 short of messages, 0 short of credit")
+    expect periods.report().contains("1 short of messages, 0 short of credit")
     add("c")
     expect posts_after(1s) == "a b | c"
-    expect Stats.report().contains("2 short of messages, 0 short of credit")
+    expect periods.report().contains("2 short of messages, 0 short of credit")
     add("d e f")
     expect posts_after(1s) == "a b | c | d e"
-    expect Stats.report().contains("2 short of messages, 1 short of credit")
+    expect periods.report().contains("2 short of messages, 1 short of credit")
   })
 }

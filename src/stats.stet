@@ -1,8 +1,6 @@
 // Counts how full the batches were, for operators.
 import ./batches { Threshold }
 
-pub shared port Stats = Tally { record, report }
-
 table Fullness   | label: Str {
   under_quarter  | "under 25%"
   quarter        | "25-49%"
@@ -25,8 +23,14 @@ fn fullness(size: Size, threshold: Threshold) -> Fullness {
   }
 }
 
+pub data Totals { messages: Int = 0, batches: Int = 0 }
+
+pub fn Totals.text(self) -> Text {
+  "{@messages.with_noun("message", "messages")} in {@batches.with_noun("batch", "batches")}"
+}
+
 pub type Tally {
-  threshold: Threshold,
+  pub readonly threshold: Threshold,
   messages: Int = 0,
   batches: Map<Fullness, Int> = Map.of(Fullness.all, level => (level, 0)),
   short_of_credit: Int = 0,
@@ -34,10 +38,15 @@ pub type Tally {
 }
   claim every method { @threshold == old @threshold }
 
+pub spec fn Tally.is_empty(self) -> Bool {
+  @messages == 0
+    and @batches.values().sum() == 0
+    and @short_of_credit == 0
+    and @short_of_messages == 0
+}
+
 pub fn Tally.new(threshold: Threshold) -> Tally {
-  claim result.threshold == threshold and result.messages == 0
-  claim result.short_of_credit == 0 and result.short_of_messages == 0
-  claim result.batches.values().sum() == 0
+  claim result.threshold == threshold and result.is_empty()
 
   Tally { threshold }
 }
@@ -64,14 +73,17 @@ pub fn Tally.record(edit self, size: Size, credit: Size) {
   }
 }
 
-pub fn Tally.report(self) -> Text {
-  total = @batches.values().sum()
-  if total == 0 { return "no batches were posted" }
+pub fn Tally.totals(self) -> Totals {
+  Totals { messages: @messages, batches: @batches.values().sum() }
+}
 
-  average = F64(@messages) / F64(total)
+pub fn Tally.report(self) -> Text {
+  totals = @totals()
+  if totals.batches == 0 { return "no batches were posted" }
+
+  average = F64(totals.messages) / F64(totals.batches)
   var lines: List<Text> = [
-    "{@messages.with_noun("message", "messages")} in {total.with_noun("batch", "batches")}, "
-      + "{average.to_fixed(1)} on average",
+    "{totals.text()}, {average.to_fixed(1)} on average",
     "timed flushes: {@short_of_messages} short of messages, {@short_of_credit} short of credit",
     "batches by size, as a share of the threshold ({@threshold}):",
   ]

@@ -1,0 +1,46 @@
+// A period is a stretch of the run under one pair of settings. It holds those settings along with
+// the counts of what they did, so that neither can change without the other.
+import ./batches { Policy }
+import ./outbox { Outbox }
+import ./stats { Tally }
+
+pub shared port CurrentPeriod = Period { policy, record, report }
+
+pub type Period { number: Int = 1, policy: Policy, began_at: MonotonicTime, tally: Tally }
+  claim @tally.threshold == @policy.threshold
+
+pub fn Period.first(policy: Policy, now: MonotonicTime) -> Period {
+  claim result.policy == policy and result.tally.is_empty()
+
+  Period { policy, began_at: now, tally: Tally(policy.threshold) }
+}
+
+pub fn Period.policy(self) -> Policy {
+  claim result == @policy
+
+  @policy
+}
+
+// Counts a batch that was posted against this much credit.
+pub fn Period.record(edit self, size: Size, credit: Size) { @tally.record(size, credit) }
+
+// This rounds in integers, since a float would misprint the longest settings.
+fn milliseconds(time: Duration) -> Text {
+  tenths = (time.micros() + 50) / 100
+  "{tenths / 10}.{tenths % 10} ms"
+}
+
+pub fn Period.report(self, queued: Size, now: MonotonicTime) -> Text {
+  lines: List<Text> = [
+    @tally.report(),
+    "period {@number}: threshold {@policy.threshold}, max-wait {milliseconds(@policy.max_wait)}, "
+      + "lasted {milliseconds(now - @began_at)}",
+    "queued now: {queued}",
+    "whole run: {@tally.totals().text()}",
+  ]
+
+  lines.join("\n")
+}
+
+// Returns the report of the current period so far.
+pub fn report() -> Text { CurrentPeriod.report(Outbox.size(), Clock.monotonic()) }
