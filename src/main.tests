@@ -137,6 +137,7 @@ test "a run ends with a report of its batches" with scenarios {
         100-199%     1
         200% or more 0
       period 1: threshold 2, max-wait 100.0 ms, lasted 100.0 ms
+      waits: 33.3 ms on average, 100.0 ms at most
       queued now: 0
       whole run: 3 messages in 2 batches
 

@@ -1,6 +1,7 @@
 // The queue that all producers add to, and that the sender takes its batches from.
 import ./batches { Backlog }
 import ./ring { Message }
+import ./stats { Waits }
 import ./wakeups
 
 // A producer's position among the inputs.
@@ -13,6 +14,9 @@ pub port Outbox {
 
   // Returns none if nothing is queued.
   backlog(now: MonotonicTime) readonly -> Backlog?
+
+  // Returns how long the oldest messages have waited.
+  waits(count: Size, now: MonotonicTime) readonly -> Waits
 
   take_oldest(count: Size) -> List<Message>
     claim result.size == count
@@ -79,6 +83,16 @@ pub MessageQueue is Outbox {
 
     oldest = try @entries.first()
     Backlog { size: @entries.size, oldest_wait: now - oldest.queued_at }
+  }
+
+  fn waits(self, count: Size, now: MonotonicTime) -> Waits {
+    var waits = Waits {}
+    for at in 0..count {
+      wait = now - @entries[at].queued_at
+      waits = waits.plus(Waits { total_micros: wait.micros(), longest: wait })
+    }
+
+    waits
   }
 
   fn take_oldest(edit self, count: Size) -> List<Message> {

@@ -20,6 +20,12 @@ test "the wait is that of the oldest message that's still queued" {
   expect Outbox.backlog(start + 5s) == Backlog { size: 1, oldest_wait: 2s }
 }
 
+test "a batch's waits are those of its own messages" {
+  start = Clock.monotonic()
+  for delay in [0s, 3s, 4s] { Outbox.add(0, [], start + delay) }
+  expect Outbox.waits(2, start + 5s) == Waits { total_micros: 7_000_000, longest: 5s }
+}
+
 test "each producer's queued messages are counted" {
   for producer in [0, 1, 0, 0] { Outbox.add(producer, [], Clock.monotonic()) }
   expect Outbox.queued_by(0) == 3 and Outbox.queued_by(1) == 1

@@ -2,11 +2,17 @@
 // the counts of what they did, so that neither can change without the other.
 import ./batches { Policy }
 import ./outbox { Outbox }
-import ./stats { Tally }
+import ./stats { Tally, Waits }
 
 pub shared port CurrentPeriod = Period { policy, record, report }
 
-pub type Period { number: Int = 1, policy: Policy, began_at: MonotonicTime, tally: Tally }
+pub type Period {
+  number: Int = 1,
+  policy: Policy,
+  began_at: MonotonicTime,
+  tally: Tally,
+  waits: Waits = Waits {},
+}
   claim @tally.threshold == @policy.threshold
 
 pub fn Period.first(policy: Policy, now: MonotonicTime) -> Period {
@@ -22,7 +28,10 @@ pub fn Period.policy(self) -> Policy {
 }
 
 // Counts a batch that was posted against this much credit.
-pub fn Period.record(edit self, size: Size, credit: Size) { @tally.record(size, credit) }
+pub fn Period.record(edit self, size: Size, credit: Size, waits: Waits) {
+  @tally.record(size, credit)
+  @waits = @waits.plus(waits)
+}
 
 // This rounds in integers, since a float would misprint the longest settings.
 fn milliseconds(time: Duration) -> Text {
@@ -31,14 +40,20 @@ fn milliseconds(time: Duration) -> Text {
 }
 
 pub fn Period.report(self, queued: Size, now: MonotonicTime) -> Text {
-  lines: List<Text> = [
+  var lines: List<Text> = [
     @tally.report(),
     "period {@number}: threshold {@policy.threshold}, max-wait {milliseconds(@policy.max_wait)}, "
       + "lasted {milliseconds(now - @began_at)}",
-    "queued now: {queued}",
-    "whole run: {@tally.totals().text()}",
   ]
 
+  messages = @tally.totals().messages
+  if messages > 0 {
+    average = Int(@waits.total_micros / messages) * 1us
+    lines.push("waits: {milliseconds(average)} on average, {milliseconds(@waits.longest)} at most")
+  }
+
+  lines.push("queued now: {queued}")
+  lines.push("whole run: {@tally.totals().text()}")
   lines.join("\n")
 }
 

@@ -15,3 +15,20 @@ test "a period without a batch is still reported" {
     whole run: 0 messages in 0 batches
     """
 }
+
+test "the average wait is over messages, and not batches" {
+  start = Clock.monotonic()
+  var period = Period.first(policy, start)
+  period.record(1, credit: 9, Waits { total_micros: 250_400, longest: 250.4ms })
+  period.record(9, credit: 9, Waits { total_micros: 64_600, longest: 20ms })
+  expect period.report(queued: 0, start).contains("\nwaits: 31.5 ms on average, 250.4 ms at most\n")
+}
+
+test "the waits of a long run may add up to more than any Duration" {
+  start = Clock.monotonic()
+  size = 10_000_000_000
+  waits = Waits { total_micros: i128(size) * 1h.micros(), longest: 1h }
+  var period = Period.first(policy, start)
+  for _ in 0..3 { period.record(size, credit: size, waits) }
+  expect period.report(queued: 0, start).contains("\nwaits: 3600000.0 ms on average, ")
+}

@@ -49,7 +49,7 @@ fn run_round(policy: Policy) -> Round {
 
   // The report counts each batch once, against the credit that it was planned with.
   claim CurrentPeriod.record.calls.size == if result is :posted { 1 } else { 0 }
-  claim before CurrentPeriod.record(size, recorded) {
+  claim before CurrentPeriod.record(size, recorded, _) {
     last Outbox.take_oldest returned taken
       and size == taken.size
       and last Ring.credit returned credit
@@ -79,7 +79,7 @@ fn run_round(policy: Policy) -> Round {
   now = Clock.monotonic()
 
   // No producer runs between planning a batch against the credit and taking its messages.
-  batch = atomic Outbox {
+  (waits, batch) = atomic Outbox {
     backlog = Outbox.backlog(now) else {
       return if Outbox.is_closed() { :finished } else { :idle(forever) }
     }
@@ -88,10 +88,10 @@ fn run_round(policy: Policy) -> Round {
 
     // A message that's already overdue is only waiting for credit, and a grant wakes the sender.
     if size == 0 { return :idle(policy.time_until_flush(backlog) else forever) }
-    Outbox.take_oldest(size)
+    (Outbox.waits(size, now), Outbox.take_oldest(size))
   }
 
-  CurrentPeriod.record(batch.size, credit)
+  CurrentPeriod.record(batch.size, credit, waits)
   Ring.post(batch)
   :posted
 }

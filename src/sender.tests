@@ -96,3 +96,16 @@ test "the report tells a flush that was short of credit from one that was short 
     expect periods.report().contains("2 short of messages, 1 short of credit")
   })
 }
+
+test "a message's wait runs from its queueing to its post, even if that's for credit" {
+  beside_sender(() => {
+    add("a b c d e f")
+    expect posts_after(1s) == "a b c d e"
+    expect periods.report().contains("waits: 0.0 ms on average, 0.0 ms at most")
+    add("g")
+    expect posts_after(200ms) == "a b c d e"
+    free_slots(5)
+    expect posts_after(1s) == "a b c d e | f g"
+    expect periods.report().contains("waits: 200.0 ms on average, 1200.0 ms at most")
+  })
+}

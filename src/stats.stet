@@ -29,6 +29,13 @@ pub fn Totals.text(self) -> Text {
   "{@messages.with_noun("message", "messages")} in {@batches.with_noun("batch", "batches")}"
 }
 
+// How long some messages waited. Their total can outgrow a Duration in a run of a few weeks.
+pub data Waits { total_micros: i128 = 0, longest: Duration = 0s }
+
+pub fn Waits.plus(self, other: Waits) -> Waits {
+  Waits { total_micros: @total_micros + other.total_micros, longest: max(@longest, other.longest) }
+}
+
 pub type Tally {
   pub readonly threshold: Threshold,
   messages: Int = 0,
