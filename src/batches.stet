@@ -34,3 +34,21 @@ pub fn Policy.time_until_flush(self, backlog: Backlog) -> Duration? {
 
   if backlog.oldest_wait >= @max_wait { none } else { @max_wait - backlog.oldest_wait }
 }
+
+// Returns for how much of the last `span` a batch was due but the credit allowed no post, if the
+// credit hasn't changed and no message has left the queue in that time. A threshold's worth has
+// been queued for `full_for`.
+pub fn Policy.time_held(
+  self,
+  oldest_wait: Duration,
+  full_for: Duration,
+  credit: Size,
+  span: Duration,
+) -> Duration {
+  full = min(full_for, span)
+  overdue = min(max(oldest_wait - @max_wait, 0s), span)
+  if credit == 0 { return max(full, overdue) }
+
+  // This credit is too little for a full batch, but enough for a flush.
+  if credit < @threshold { max(full - overdue, 0s) } else { 0s }
+}

@@ -31,3 +31,17 @@ test "the time until a flush counts down from the wait" {
   expect policy.time_until_flush(backlog(1, 30ms)) == 70ms
   expect policy.time_until_flush(backlog(1, 100ms)) is none
 }
+
+test "with no credit, a batch is held from when it's full or overdue, whichever came first" {
+  expect policy.time_held(100ms, full_for: 0s, credit: 0, span: 1h) == 0s
+  expect policy.time_held(130ms, full_for: 10ms, credit: 0, span: 1h) == 30ms
+  expect policy.time_held(130ms, full_for: 50ms, credit: 0, span: 1h) == 50ms
+  expect policy.time_held(130ms, full_for: 50ms, credit: 0, span: 20ms) == 20ms
+}
+
+test "with some credit, a full batch is held only until it's overdue" {
+  expect policy.time_held(90ms, full_for: 50ms, credit: 3, span: 1h) == 50ms
+  expect policy.time_held(130ms, full_for: 50ms, credit: 3, span: 1h) == 20ms
+  expect policy.time_held(130ms, full_for: 50ms, credit: 3, span: 25ms) == 0s
+  expect policy.time_held(90ms, full_for: 50ms, credit: 4, span: 1h) == 0s
+}

@@ -120,6 +120,7 @@ test "a run ends with a report of its batches" with scenarios {
       stderr: """
         no batches were posted
         period 1: threshold 32, max-wait 100.0 ms, lasted 0.0 ms
+        held for credit: 0.0 ms
         queued now: 0
         whole run: 0 messages in 0 batches
 
@@ -138,6 +139,7 @@ test "a run ends with a report of its batches" with scenarios {
         200% or more 0
       period 1: threshold 2, max-wait 100.0 ms, lasted 100.0 ms
       waits: 33.3 ms on average, 100.0 ms at most
+      held for credit: 0.0 ms
       queued now: 0
       whole run: 3 messages in 2 batches
 
@@ -223,6 +225,7 @@ test "only Ctrl-C cuts short the drain after a signal" with scenarios {
     expect process.wait_for_exit(1s) is none and process.stderr() == """
       no batches were posted
       period 1: threshold 32, max-wait 60000.0 ms, lasted 2000.0 ms
+      held for credit: 0.0 ms
       queued now: 2
       whole run: 0 messages in 0 batches
 

@@ -15,6 +15,9 @@ pub port Outbox {
   // Returns none if nothing is queued.
   backlog(now: MonotonicTime) readonly -> Backlog?
 
+  // Returns how long at least `count` of the messages have been queued, or 0s if there are fewer.
+  time_with(count: Int, now: MonotonicTime) readonly -> Duration
+
   // Returns how long the oldest messages have waited.
   waits(count: Size, now: MonotonicTime) readonly -> Waits
 
@@ -83,6 +86,10 @@ pub MessageQueue is Outbox {
 
     oldest = try @entries.first()
     Backlog { size: @entries.size, oldest_wait: now - oldest.queued_at }
+  }
+
+  fn time_with(self, count: Int, now: MonotonicTime) -> Duration {
+    if @entries.get(count - 1) is some(entry) { now - entry.queued_at } else { 0s }
   }
 
   fn waits(self, count: Size, now: MonotonicTime) -> Waits {

@@ -11,6 +11,7 @@ test "a period without a batch is still reported" {
   expect Period.first(policy, start).report(queued: 3, start + 12345.6ms) == """
     no batches were posted
     period 1: threshold 8, max-wait 250.0 ms, lasted 12345.6 ms
+    held for credit: 0.0 ms
     queued now: 3
     whole run: 0 messages in 0 batches
     """

@@ -1,6 +1,7 @@
 // Runs the producers, the sender and the consumer side by side.
 import tasks
 import ./outbox { Outbox, Producer }
+import ./periods
 import ./ring { Message, Ring }
 import ./sender
 import ./wakeups
@@ -51,6 +52,7 @@ fn deliver_unread<E>(deliver: fn([Message]) fails E) -> Bool {
   messages = Ring.receive()
   if messages.is_empty() { return false }
   hand_over(messages, deliver)
+  periods.count_held(Clock.monotonic())
   Ring.grant(messages.size)
   true
 }

@@ -22,13 +22,14 @@ port Timeline {
   posted(at: MonotonicTime, size: Size)
   received(at: MonotonicTime, count: Size)
   freed(at: MonotonicTime, count: Size)
+  reported(report: Str)
 }
 
 // Notes the time of each post, and passes it on.
 type TimedRing {}
 
 TimedRing is Ring {
-  forward credit, close, receive, grant, is_finished
+  forward credit, free_slots, close, receive, grant, is_finished
 
   fn post(self, take batch: List<Message>) {
     Timeline.posted(Clock.monotonic(), batch.size)
@@ -63,6 +64,8 @@ fn relay(policy: Policy, pauses: [List<Duration>], delivery_time: Duration) {
         Timeline.freed(Clock.monotonic(), messages.size)
       },
     )
+
+    Timeline.reported(periods.report())
   }
 }
 
@@ -91,6 +94,40 @@ fn lateness(policy: Policy) -> List<Duration> {
   }
 
   delays
+}
+
+// Returns true if a batch was due at this moment, but the credit allowed no post.
+fn was_held(policy: Policy, moment: MonotonicTime) -> Bool {
+  posted =
+    Timeline.posted.calls.sum(call => if call.args.at <= moment { call.args.size } else { 0 })
+  freed = Timeline.freed.calls.sum(call => if call.args.at <= moment { call.args.count } else { 0 })
+  queued = Timeline.queued.calls.count(call => call.args.at <= moment) - posted
+  credit = slots + freed - posted
+  is_full = queued >= policy.threshold
+  is_overdue = queued > 0 and moment - Timeline.queued.calls[posted].args.at >= policy.max_wait
+  can_post = (is_full and credit >= policy.threshold) or (is_overdue and credit > 0)
+  (is_full or is_overdue) and not can_post
+}
+
+// Adds up the stretches between events during which a batch was held.
+fn time_held(policy: Policy) -> Duration {
+  var moments =
+    Timeline.queued.calls.flat_map(call => [call.args.at, call.args.at + policy.max_wait])
+  moments.append(Timeline.posted.calls.map(call => call.args.at))
+  moments.append(Timeline.freed.calls.map(call => call.args.at))
+  moments.sort()
+
+  var held = 0s
+  for at in 1..moments.size {
+    if was_held(policy, moments[at - 1]) { held += moments[at] - moments[at - 1] }
+  }
+
+  held
+}
+
+fn milliseconds(micros: Int, count: Int = 1) -> Text {
+  tenths = (micros + 50 * count) / (100 * count)
+  "{(F64(tenths) / 10.0).to_fixed(1)} ms"
 }
 
 // This counts from the recorded calls, so that it doesn't rely on the ring's own accounts.
@@ -181,6 +218,29 @@ test "each batch is posted and delivered at the moment that it's due" (
   relay(policy, timings.map(own => own.map(pause => pause.time)), delivery.time)
   expect lateness(policy) == List.filled(posted_batches().size, 0s)
   expect_prompt_deliveries(delivery.time)
+}
+
+test "the report's times are those that the test noted for itself" (
+  threshold: FittingThreshold,
+  max_wait: Pause,
+  delivery: Pause,
+  timings: [Pauses; producers],
+) {
+  sim.set_max_delay(0ms)
+  policy = Policy { threshold, max_wait: max_wait.time }
+  relay(policy, timings.map(own => own.map(pause => pause.time)), delivery.time)
+  report = Timeline.reported.calls[0].args.report
+  expect report.contains("\nheld for credit: {milliseconds(time_held(policy).micros())}\n")
+
+  posted_at = Timeline.posted.calls.flat_map(call => List.filled(call.args.size, call.args.at))
+  waits = List.filled_by(
+    posted_at.size,
+    at => (posted_at[at] - Timeline.queued.calls[at].args.at).micros(),
+  )
+  if waits.max() is some(longest) {
+    average = milliseconds(waits.sum(), waits.size)
+    expect report.contains("\nwaits: {average} on average, {milliseconds(longest)} at most\n")
+  }
 }
 
 test "a flood waits for a slow consumer, and doesn't crowd out a quiet producer" {

@@ -3,8 +3,9 @@ import ./wakeups
 
 pub type Message = List<u8>
 
-// The sender calls `credit`, `post` and `close`, and the consumer calls the rest.
-pub shared port Ring = RingBuffer { credit, post, close, receive, grant, is_finished }
+// The sender calls `credit`, `post` and `close`, the report `free_slots`, and the consumer the
+// rest.
+pub shared port Ring = RingBuffer { credit, free_slots, post, close, receive, grant, is_finished }
 
 pub type RingBuffer {
   slots: Size,
@@ -26,6 +27,13 @@ pub fn RingBuffer.new(slots: Size) -> RingBuffer {
 
 pub fn RingBuffer.credit(self) -> Size {
   claim result == @slots - @unread.size - @received
+
+  @free
+}
+
+// This is apart from `credit`, so that a look for the report can't pass for the read before a post.
+pub fn RingBuffer.free_slots(self) -> Size {
+  claim result == @credit()
 
   @free
 }

@@ -77,6 +77,7 @@ fn run_round(policy: Policy) -> Round {
 
   credit = Ring.credit()
   now = Clock.monotonic()
+  periods.count_held(now)
 
   // No producer runs between planning a batch against the credit and taking its messages.
   (waits, batch) = atomic Outbox {

@@ -23,6 +23,7 @@ fn add(words: Str) {
 
 fn free_slots(count: Size) {
   _ = Ring.receive()
+  periods.count_held(Clock.monotonic())
   Ring.grant(count)
 }
 
@@ -107,5 +108,31 @@ test "a message's wait runs from its queueing to its post, even if that's for cr
     free_slots(5)
     expect posts_after(1s) == "a b c d e | f g"
     expect periods.report().contains("waits: 200.0 ms on average, 1200.0 ms at most")
+  })
+}
+
+// Lets the time pass, and returns the report's figure.
+fn held_after(time: Duration) -> Text {
+  _ = tasks.sleep(time)
+  line =
+    periods.report().lines().first_where(line => line.starts_with("held")) else panic("no line")
+  line.trim_prefix("held for credit: ")
+}
+
+test "a batch is held for credit only while it's due, even if that's still going on" {
+  beside_sender(() => {
+    add("a b c")
+    expect held_after(1s) == "0.0 ms"
+
+    // These are full at once, but the two slots that are left only allow a flush.
+    add("d e f")
+    expect held_after(40ms) == "40.0 ms"
+    expect held_after(1s) == "1040.0 ms" and posts_after(0s) == "a b c | d e"
+    free_slots(1)
+    expect held_after(1s) == "1040.0 ms"
+
+    // This one has no credit either, but isn't due for 100 ms.
+    add("g")
+    expect held_after(130ms) == "1070.0 ms"
   })
 }

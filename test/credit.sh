@@ -8,9 +8,9 @@ wait_for_report() {
   for _ in $(seq 200); do
     kill -USR1 $pid
     sleep 0.1
-    if [ "$(tail -n 13 err | head -n 2)" = "$(printf '%s\n%s' "$1" "$2")" ]; then return; fi
+    if [ "$(tail -n 14 err | head -n 2)" = "$(printf '%s\n%s' "$1" "$2")" ]; then return; fi
   done
-  echo "expected '$1' and '$2', but got: $(tail -n 13 err)"
+  echo "expected '$1' and '$2', but got: $(tail -n 14 err)"
   exit 1
 }
 
@@ -33,6 +33,10 @@ cat narrow >&4
 sleep 2.5
 wait_for_report '6 messages in 2 batches, 3.0 on average' \
   'timed flushes: 1 short of messages, 1 short of credit'
+
+# All but a moment of that stall was for credit, and it's still going on.
+held=$(sed -n 's/^held for credit: \([0-9]*\)\.[0-9] ms$/\1/p' err | tail -n 1)
+[ "$held" -ge 2000 ]
 
 # The producer read more lines than its share of the queue. A stop mustn't lose those.
 kill -TERM $pid
