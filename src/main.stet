@@ -13,6 +13,7 @@ import ./plumbing
 import ./relay
 import ./ring { Message, Ring, RingBuffer }
 import ./sender
+import ./settings_file
 
 // Only the sender moves messages, so its claims cover every batch.
 claim never uses Ring.post except [sender.run]
@@ -58,6 +59,7 @@ data Options {
   threshold: Threshold = 32,     // post once there are this many messages and this much credit
   max_wait: MaxWait = 100ms,     // post a smaller batch once a message has waited this long
   slots: Slots = 256,            // how many messages the ring holds
+  settings: cli.File?,           // a file that outranks --threshold and --max-wait
 }
   where threshold <= slots, "--threshold is above --slots, so the credit could never reach it",
     inputs.count(input => input.file() is none) <= 1, "only one input can be -"
@@ -66,7 +68,15 @@ Options is cli.Cli {
   inputs as "INPUT",
   threshold as "-t --threshold",
   max_wait as "-w --max-wait",
-  slots as "-s --slots"
+  slots as "-s --slots",
+  settings as "-c --settings FILE"
+}
+
+// Returns the settings that the options give, as any settings file now overrides them.
+fn Options.read_policy(self) -> Policy {
+  given = Policy { threshold: @threshold, max_wait: @max_wait }
+  file = @settings else return given
+  settings_file.read(file.path(), fallback: given, @slots)
 }
 
 // Queues each line of the input. Returns false if it couldn't be read, which doesn't stop the other
@@ -161,8 +171,12 @@ fn with_reports<R: Owned>(notices: Notices, work: fn() -> R) -> R {
 
 fn main() -> u8 {
   options = cli.read<Options>("credit-ring") catch e { return cli.report(e) }
-  policy = Policy { threshold: options.threshold, max_wait: options.max_wait }
   notices = Notices()
+  policy = options.read_policy() catch e {
+    notices.print("credit-ring: {e}")
+    return 2
+  }
+
   var named = options.inputs.map(input => input.path())
   if named.is_empty() { named.push(none) }
   inputs = plumbing.inputs_to_read(named) catch e {

@@ -291,3 +291,43 @@ test "options that can't work are refused" with scenarios {
     }
   )
 }
+
+test "the settings file outranks the options, and leaves them what it omits" with scenarios {
+  with_tool(() => {
+    write_file("tune.conf", "max-wait 20ms\n")
+    short_wait = run_command("-w 1h --settings tune.conf", input: "a\nb\nc\n")
+    expect short_wait.exit_code == 0 and short_wait.stdout == "a\nb\nc\n"
+    expect short_wait.stderr.contains("period 1: threshold 32, max-wait 20.0 ms, lasted ")
+
+    write_file("tune.conf", "# night\n\n  # max-wait 0s\n  threshold\t4  ")
+    write_file("a.log", "1\n2\n3\n4\n")
+    low_threshold = run_command("-t 100 -w 1h -c tune.conf a.log")
+    expect low_threshold.exit_code == 0 and low_threshold.stdout == "1\n2\n3\n4\n"
+    expect low_threshold.stderr.contains("threshold (4):")
+
+    write_file("tune.conf", "")
+    empty = run_command("-t 2 -w 1h -c tune.conf", input: "x\ny\n")
+    expect empty.exit_code == 0 and empty.stdout == "x\ny\n"
+    expect empty.stderr.contains("period 1: threshold 2, max-wait 3600000.0 ms, lasted ")
+  })
+}
+
+table BadStart | arguments: Str           | contents: Str                 | complaint: Str {
+  above_slots  | "-t 4 -s 8 -c tune.conf" | "max-wait 5ms\nthreshold 9\n" | "\"tune.conf\": line 2: "
+  repeated     | "-c tune.conf"           | "threshold 8\n# again\nthreshold 8\nmax-wait 10\n" | "\"tune.conf\": line 3: "
+  other_name   | "-c tune.conf"           | "slots 64\nthreshold 8\n"     | "\"tune.conf\": line 1: "
+  missing      | "-c missing.conf a"      | ""                            | "\"missing.conf\": no such file"
+  folder       | "-c folder"              | ""                            | "\"folder\": it isn't a regular file"
+  bad_options  | "-s 8 -c tune.conf"      | "threshold 4\n"               | "--threshold is above --slots"
+}
+
+test "a bad settings file is refused before any input is read" with scenarios {
+  bad = each(BadStart.all)
+  with_tool(() => {
+    write_file("tune.conf", bad.contents)
+    write_file("folder/file", "")
+    outcome = run_command(bad.arguments, input: "a\n")
+    expect outcome.exit_code == 2 and outcome.stdout == ""
+    expect outcome.stderr.contains(bad.complaint) and outcome.stderr.lines().size == 1
+  })
+}
