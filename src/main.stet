@@ -59,7 +59,7 @@ data Options {
   threshold: Threshold = 32,     // post once there are this many messages and this much credit
   max_wait: MaxWait = 100ms,     // post a smaller batch once a message has waited this long
   slots: Slots = 256,            // how many messages the ring holds
-  settings: cli.File?,           // a file that outranks --threshold and --max-wait
+  settings: cli.File?,           // a file that outranks -t and -w, and is read again at SIGUSR2
 }
   where threshold <= slots, "--threshold is above --slots, so the credit could never reach it",
     inputs.count(input => input.file() is none) <= 1, "only one input can be -"
@@ -157,11 +157,25 @@ fn relay_inputs(inputs: [Path?], slots: Size, notices: Notices) -> u8 {
   if were_read.has(false) { 1 } else { 0 }
 }
 
-// Runs `work`, and prints the report at each SIGUSR1 and at the end.
-fn with_reports<R: Owned>(notices: Notices, work: fn() -> R) -> R {
-  sockets.receive_signals([:usr1], signals => {
+// Reads the settings file again and applies it. Returns what to tell the operator.
+fn reload(options: Options) -> Text {
+  if options.settings is none { return "no settings file" }
+
+  // The end of the run would otherwise cut the reading short, and that would look like a bad file.
+  policy = tasks.uncanceled(forever, () => options.read_policy()) catch e {
+    return "credit-ring: {e}"
+  }
+
+  periods.change(policy) else "settings unchanged"
+}
+
+// Runs `work`. It reloads at each SIGUSR2, and prints the report at each SIGUSR1 and at the end.
+fn with_controls<R: Owned>(options: Options, notices: Notices, work: fn() -> R) -> R {
+  sockets.receive_signals([:usr1, :usr2], signals => {
     outcome = tasks.cancel_when(work, () => {
-      while signals.next() is not none { notices.print(periods.report()) }
+      while signals.next() is some(signal) {
+        notices.print(if signal is :usr2 { reload(options) } else { periods.report() })
+      }
     })
 
     notices.print(periods.report())
@@ -188,7 +202,7 @@ fn main() -> u8 {
       Outbox = MessageQueue(producers: inputs.size),
       CurrentPeriod = Period.first(policy, Clock.monotonic()) {
     // These signals stop the reading, and what has been read still goes out.
-    with_reports(notices, () => sockets.until_signal([:int, :term, :hup], forever, () => {
+    with_controls(options, notices, () => sockets.until_signal([:int, :term, :hup], forever, () => {
       relay_inputs(inputs, options.slots, notices)
     }))
   }

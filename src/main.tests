@@ -331,3 +331,112 @@ test "a bad settings file is refused before any input is read" with scenarios {
     expect outcome.stderr.contains(bad.complaint) and outcome.stderr.lines().size == 1
   })
 }
+
+// Returns a run whose three messages have been queued for two seconds.
+fn start_tunable(options: Str) -> HostProcess {
+  sim.set_max_delay(0ms)
+  write_file("tune.conf", "")
+  process = start_command("-c tune.conf {options}")
+  process.type_text("1\n2\n3\n")
+  _ = tasks.sleep(2s)
+  process
+}
+
+// Returns what the reading printed within a millisecond.
+fn retune(process: HostProcess, contents: Str) -> Text {
+  printed = process.stderr().size
+  write_file("tune.conf", contents)
+  process.signal(:usr2)
+  _ = tasks.sleep(1ms)
+  process.stderr()[printed..]
+}
+
+test "a change applies at once to what's queued, which counts in the new period" with scenarios {
+  (contents, settings) = each(
+    ("threshold 3", "threshold 3, max-wait 3600000.0 ms"),
+    ("max-wait 1s", "threshold 32, max-wait 1000.0 ms"),
+  )
+
+  with_tool(() => {
+    process = start_tunable("-w 1h")
+    expect retune(process, contents) == """
+      no batches were posted
+      period 1: threshold 32, max-wait 3600000.0 ms, lasted 2000.0 ms
+      held for credit: 0.0 ms
+      queued now: 3
+      whole run: 0 messages in 0 batches
+
+      """
+    expect process.stdout() == "1\n2\n3\n"
+
+    process.close_input()
+    expect process.wait_for_exit(1s) == 0
+    expect process.stderr().ends_with("""
+      period 2: {settings}, lasted 1.0 ms
+      waits: 2000.0 ms on average, 2000.0 ms at most
+      held for credit: 0.0 ms
+      queued now: 0
+      whole run: 3 messages in 1 batch
+
+      """)
+  })
+}
+
+test "a new wait moves a pending flush, and counts from the queueing" with scenarios {
+  seconds = each(3, 9)
+  with_tool(() => {
+    process = start_tunable("-w 5s")
+    _ = retune(process, "max-wait {seconds}s")
+    _ = tasks.sleep(1s * seconds - 2s - 2ms)
+    expect process.stdout() == ""
+    _ = tasks.sleep(2ms)
+    expect process.stdout() == "1\n2\n3\n"
+  })
+}
+
+test "a change can hurry the last batch out after a stop signal" with scenarios {
+  stop = each(Stop.all)
+  with_tool(() => {
+    process = start_tunable("-w 1h")
+    process.signal(stop.signal)
+    expect process.wait_for_exit(1m) is none
+    _ = retune(process, "max-wait 0s")
+    expect process.exit_code() == stop.exit_code and process.stdout() == "1\n2\n3\n"
+  })
+}
+
+test "a setting that's no longer in the file goes back to its option" with scenarios {
+  with_tool(() => {
+    process = start_tunable("-w 1h")
+    _ = retune(process, "threshold 9\nmax-wait 1m")
+    expect retune(process, "threshold 8").contains("period 2: threshold 9, max-wait 60000.0 ms")
+    expect retune(process, "").contains("period 3: threshold 8, max-wait 3600000.0 ms")
+    expect retune(process, "threshold 7").contains("period 4: threshold 32, max-wait 3600000.0 ms")
+  })
+}
+
+test "a bad or unchanged file leaves the period as it was" with scenarios {
+  with_tool(() => {
+    process = start_tunable("-w 1h")
+    _ = retune(process, "max-wait 1m")
+    expect retune(process, "threshold 32\nmax-wait 60s") == "settings unchanged\n"
+    expect retune(process, "max-wait 0s\nthreshold 257")
+      == "credit-ring: \"tune.conf\": line 2: threshold is above --slots, so the credit could never reach it\n"
+    expect process.stdout() == ""
+
+    process.close_input()
+    expect process.wait_for_exit(1m) == 0 and process.stdout() == "1\n2\n3\n"
+    expect process.stderr()
+      .contains("period 2: threshold 32, max-wait 60000.0 ms, lasted 58000.0 ms")
+  })
+}
+
+test "without a settings file, SIGUSR2 says so and the run goes on" with scenarios {
+  with_tool(() => {
+    process = start_with_backlog("-")
+    process.signal(:usr2)
+    expect process.wait_for_exit(1s) is none and process.stderr() == "no settings file\n"
+    process.close_input()
+    expect process.wait_for_exit(1m) == 0 and process.stdout() == "1\n2\nunfinished\n"
+  })
+}

@@ -3,9 +3,10 @@
 import ./batches { Policy }
 import ./outbox { Outbox }
 import ./ring { Ring }
-import ./stats { Tally, Waits }
+import ./stats { Tally, Totals, Waits }
+import ./wakeups { without_waiting }
 
-pub shared port CurrentPeriod = Period { policy, record, count_held, report }
+pub shared port CurrentPeriod = Period { policy, record, count_held, start_next, report }
 
 pub type Period {
   number: Int = 1,
@@ -15,6 +16,7 @@ pub type Period {
   waits: Waits = Waits {},
   held: Duration = 0s,  // for credit, up to `held_counted_at`
   held_counted_at: MonotonicTime,
+  earlier: Totals = Totals {},  // of all the periods before this one
 }
   claim @tally.threshold == @policy.threshold
 
@@ -47,6 +49,14 @@ pub fn Period.count_held(
   @held_counted_at = now
 }
 
+fn Period.whole_run(self) -> Totals { @earlier.plus(@tally.totals()) }
+
+// Replaces this period with one that starts from zero.
+pub fn Period.start_next(edit self, policy: Policy, now: MonotonicTime) {
+  self = Period { ..Period.first(policy, now), number: @number + 1, earlier: @whole_run() }
+  wakeups.sender.wake_all()
+}
+
 // This rounds in integers, since a float would misprint the longest settings.
 fn milliseconds(time: Duration) -> Text {
   tenths = (time.micros() + 50) / 100
@@ -68,7 +78,7 @@ pub fn Period.report(self, queued: Size, now: MonotonicTime) -> Text {
 
   lines.push("held for credit: {milliseconds(@held)}")
   lines.push("queued now: {queued}")
-  lines.push("whole run: {@tally.totals().text()}")
+  lines.push("whole run: {@whole_run().text()}")
   lines.join("\n")
 }
 
@@ -81,9 +91,23 @@ pub fn count_held(now: MonotonicTime) {
   CurrentPeriod.count_held(oldest_wait, full_for, Ring.free_slots(), now)
 }
 
-// Returns the report of the current period so far.
-pub fn report() -> Text {
-  now = Clock.monotonic()
+fn report_at(now: MonotonicTime) -> Text {
   count_held(now)
   CurrentPeriod.report(Outbox.size(), now)
+}
+
+// Returns the report of the current period so far.
+pub fn report() -> Text { report_at(Clock.monotonic()) }
+
+// Puts these settings in force, and returns the last report of the period that this ends. Returns
+// none if they're in force already.
+pub fn change(policy: Policy) -> Text? {
+  // No batch can be posted between the report and the next period, and so go unreported.
+  without_waiting(() => {
+    if policy == CurrentPeriod.policy() { return none }
+    now = Clock.monotonic()
+    last_report = report_at(now)
+    CurrentPeriod.start_next(policy, now)
+    last_report
+  })
 }

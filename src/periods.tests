@@ -33,3 +33,29 @@ test "the waits of a long run may add up to more than any Duration" {
   for _ in 0..3 { period.record(size, credit: size, waits) }
   expect period.report(queued: 0, start).contains("\nwaits: 3600000.0 ms on average, ")
 }
+
+test "the next period starts from zero, and has its own threshold" {
+  start = Clock.monotonic()
+  var period = Period.first(policy, start)
+  period.record(1099, credit: 2000, Waits { total_micros: 9_000_000, longest: 1s })
+  period.record(1, credit: 1, Waits { total_micros: 1_000_000, longest: 1s })
+  period.count_held(1s, full_for: 1s, credit: 0, start + 1s)
+  period.start_next(Policy { threshold: 2, max_wait: 1ms }, start + 1s)
+  period.record(2, credit: 2, Waits { total_micros: 600, longest: 500us })
+  expect period.report(queued: 0, start + 3s) == """
+    2 messages in 1 batch, 2.0 on average
+    timed flushes: 0 short of messages, 0 short of credit
+    batches by size, as a share of the threshold (2):
+      under 25%    0
+      25-49%       0
+      50-74%       0
+      75-99%       0
+      100-199%     1
+      200% or more 0
+    period 2: threshold 2, max-wait 1.0 ms, lasted 2000.0 ms
+    waits: 0.3 ms on average, 0.5 ms at most
+    held for credit: 0.0 ms
+    queued now: 0
+    whole run: 1,102 messages in 3 batches
+    """
+}

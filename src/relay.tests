@@ -4,6 +4,7 @@ import ./helpers { expect_fresh_credit_reads, posted_batches }
 import ./outbox { MessageQueue }
 import ./periods { CurrentPeriod, Period }
 import ./ring { RingBuffer }
+import ./stats { Totals }
 
 const slots = 4
 const producers = 3
@@ -23,6 +24,7 @@ port Timeline {
   received(at: MonotonicTime, count: Size)
   freed(at: MonotonicTime, count: Size)
   reported(report: Str)
+  changed(policy: Policy, posts_before: Size)
 }
 
 // Notes the time of each post, and passes it on.
@@ -52,16 +54,27 @@ fn produce(producer: Producer, pauses: [Duration]) {
 }
 
 // Runs a producer for each list of pauses, and a consumer that takes `delivery_time` at each
-// wakeup.
-fn relay(policy: Policy, pauses: [List<Duration>], delivery_time: Duration) {
+// wakeup. An operator makes the changes meanwhile.
+fn relay(
+  policy: Policy,
+  pauses: [List<Duration>],
+  delivery_time: Duration,
+  changes: [Change] = [],
+) {
   with Ring = TimedRing {}, CurrentPeriod = Period.first(policy, Clock.monotonic()) {
-    run(
-      () => tasks.each_index(pauses.size, producer => produce(producer, pauses[producer])),
-      messages => {
-        Timeline.received(Clock.monotonic(), messages.size)
-        _ = tasks.sleep(delivery_time)
-        Delivered.add(messages)
-        Timeline.freed(Clock.monotonic(), messages.size)
+    tasks.cancel_when(
+      () => run(
+        () => tasks.each_index(pauses.size, producer => produce(producer, pauses[producer])),
+        messages => {
+          Timeline.received(Clock.monotonic(), messages.size)
+          _ = tasks.sleep(delivery_time)
+          Delivered.add(messages)
+          Timeline.freed(Clock.monotonic(), messages.size)
+        },
+      ),
+      () => {
+        make_changes(changes)
+        _ = tasks.sleep(forever)
       },
     )
 
@@ -241,6 +254,76 @@ test "the report's times are those that the test noted for itself" (
     average = milliseconds(waits.sum(), waits.size)
     expect report.contains("\nwaits: {average} on average, {milliseconds(longest)} at most\n")
   }
+}
+
+type Change { after: Pause, threshold: FittingThreshold, max_wait: Pause }
+type Changes = List<Change> where it.size <= 8
+
+// Plays an operator, who goes on until the changes run out or the task is canceled.
+fn make_changes(changes: [Change]) {
+  for change in changes {
+    if tasks.sleep(change.after.time) is not :woke { return }
+    policy = Policy { threshold: change.threshold, max_wait: change.max_wait.time }
+    if periods.change(policy) is some(report) {
+      Timeline.reported(report)
+      Timeline.changed(policy, posts_before: Timeline.posted.calls.size)
+    }
+  }
+}
+
+// Expects that these posts went by the policy, and that the report counts just them.
+fn expect_period(report: Str, policy: Policy, first_post: Size, end_post: Size) {
+  earlier = Timeline.posted.calls[..first_post].sum(call => call.args.size)
+  var total = earlier
+  for call in Timeline.posted.calls[first_post..end_post] {
+    waited = call.args.at - Timeline.queued.calls[total].args.at
+    expect call.args.size >= policy.threshold or waited >= policy.max_wait
+    total += call.args.size
+  }
+
+  own = Totals { messages: total - earlier, batches: end_post - first_post }
+  expect report.starts_with(if own.batches == 0 { "no batches" } else { "{own.text()}, " })
+  expect report.ends_with("whole run: {Totals { messages: total, batches: end_post }.text()}")
+}
+
+// Relays the messages while the settings change, and checks each period against its own.
+fn expect_every_period(pauses: [List<Duration>], delivery_time: Duration, changes: [Change]) {
+  var policy = Policy { threshold: 3, max_wait: 10ms }, first_post = 0
+  always(is_within_credit, () => simulate(() => relay(policy, pauses, delivery_time, changes)))
+  expect_fresh_credit_reads()
+  expect Delivered.all() == Outbox.add.calls.map(call => call.args.message)
+
+  for at, call in Timeline.changed.calls {
+    expect_period(
+      Timeline.reported.calls[at].args.report,
+      policy,
+      first_post,
+      call.args.posts_before,
+    )
+    policy = call.args.policy
+    first_post = call.args.posts_before
+  }
+
+  last_report = Timeline.reported.calls[Timeline.changed.calls.size].args.report
+  expect_period(last_report, policy, first_post, Timeline.posted.calls.size)
+}
+
+test "whenever the settings change, each batch is planned and counted by one period" (
+  delivery: Pause,
+  timings: [Pauses; producers],
+  changes: Changes,
+) {
+  expect_every_period(timings.map(own => own.map(pause => pause.time)), delivery.time, changes)
+}
+
+test "the periods add up in whatever order the tasks run" {
+  pauses: List<List<Duration>> = [List.filled(9, 0s), [1ms, 0s, 9ms, 10ms], [10ms, 40ms]]
+  expect_every_period(pauses, delivery_time: 10ms, [
+    Change { after: :short, threshold: 4, max_wait: :long },
+    Change { after: :medium, threshold: 1, max_wait: :long },
+    Change { after: :no_pause, threshold: 4, max_wait: :short },
+    Change { after: :medium, threshold: 2, max_wait: :medium },
+  ])
 }
 
 test "a flood waits for a slow consumer, and doesn't crowd out a quiet producer" {

@@ -5,7 +5,7 @@ import ./batches { Policy }
 import ./outbox { Outbox }
 import ./periods { CurrentPeriod }
 import ./ring { Ring }
-import ./wakeups
+import ./wakeups { without_waiting }
 
 type Round =
   | posted
@@ -96,9 +96,6 @@ fn run_round(policy: Policy) -> Round {
   Ring.post(batch)
   :posted
 }
-
-// Tasks switch only at waits, so no other task runs during this round.
-fn without_waiting(round: nonblocking fn() -> Round) -> Round { round() }
 
 // Posts every message until the outbox is closed and empty, and then closes the ring.
 pub fn run() {

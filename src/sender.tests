@@ -136,3 +136,18 @@ test "a batch is held for credit only while it's due, even if that's still going
     expect held_after(130ms) == "1070.0 ms"
   })
 }
+
+test "a stall that spans a change is divided between the periods" {
+  beside_sender(() => {
+    add("a b c d e f g h")
+    expect held_after(30ms) == "30.0 ms"
+    _ = tasks.sleep(10ms)
+    ended = periods.change(Policy { threshold: 2, max_wait: 1h })
+    expect ended is some(report) and report.contains("held for credit: 40.0 ms")
+    expect held_after(25ms) == "25.0 ms"
+
+    // Now nothing is due, so nothing is held.
+    _ = periods.change(Policy { threshold: 4, max_wait: 1h })
+    expect held_after(1s) == "0.0 ms"
+  })
+}

@@ -49,7 +49,9 @@ test "a bad file is refused at its first wrong line" {
   }
 }
 
-test "any bytes as a value give a valid pair or an error" (value: List<u8>) {
-  policy = parsed(concat([each("threshold ", "max-wait "), value])) catch _ { return }
-  expect policy.threshold <= 64
+test "any bytes as a value give a valid pair, or an error on one of their lines" (value: List<u8>) {
+  contents = concat([each("threshold ", "max-wait "), value])
+  expect (parsed(contents).threshold <= 64) catch e {
+    1 <= e.number <= contents.split('\n').count()
+  }
 }

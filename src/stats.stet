@@ -25,6 +25,10 @@ fn fullness(size: Size, threshold: Threshold) -> Fullness {
 
 pub data Totals { messages: Int = 0, batches: Int = 0 }
 
+pub fn Totals.plus(self, other: Totals) -> Totals {
+  Totals { messages: @messages + other.messages, batches: @batches + other.batches }
+}
+
 pub fn Totals.text(self) -> Text {
   "{@messages.with_noun("message", "messages")} in {@batches.with_noun("batch", "batches")}"
 }

@@ -7,3 +7,6 @@ const producers = tasks.Notify.new()
 
 // Each producer has its own, so that a batch wakes only those whose messages it took.
 pub fn producer(position: Size) -> tasks.Notify { producers.derive(position) }
+
+// Tasks switch only at waits, so no other task runs during `step`.
+pub fn without_waiting<R: Owned>(step: nonblocking fn() -> R) -> R { step() }
