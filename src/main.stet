@@ -14,6 +14,7 @@ import ./relay
 import ./ring { Message, Ring, RingBuffer }
 import ./sender
 import ./settings_file
+import ./unprinted { AnswerQueue, Unprinted }
 
 // Only the sender moves messages, so its claims cover every batch.
 claim never uses Ring.post except [sender.run]
@@ -169,18 +170,28 @@ fn reload(options: Options) -> Text {
   periods.change(policy) else "settings unchanged"
 }
 
+fn answer_signals(options: Options, signals: sockets.SignalQueue) {
+  while signals.next() is some(signal) {
+    unprinted.queue(
+      if signal is :usr2 { :lasting(reload(options)) } else { :interim(periods.report()) }
+    )
+  }
+}
+
 // Runs `work`. It reloads at each SIGUSR2, and prints the report at each SIGUSR1 and at the end.
 fn with_controls<R: Owned>(options: Options, notices: Notices, work: fn() -> R) -> R {
-  sockets.receive_signals([:usr1, :usr2], signals => {
-    outcome = tasks.cancel_when(work, () => {
-      while signals.next() is some(signal) {
-        notices.print(if signal is :usr2 { reload(options) } else { periods.report() })
-      }
+  with Unprinted = AnswerQueue() {
+    sockets.receive_signals([:usr1, :usr2], signals => {
+      unprinted.with_printer(
+        text => notices.print(text),
+        () => {
+          outcome = tasks.cancel_when(work, () => answer_signals(options, signals))
+          unprinted.queue(:lasting(periods.report()))
+          outcome
+        },
+      )
     })
-
-    notices.print(periods.report())
-    outcome
-  })
+  }
 }
 
 fn main() -> u8 {

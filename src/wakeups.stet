@@ -3,6 +3,7 @@ import tasks
 
 pub const sender = tasks.Notify.new()
 pub const consumer = tasks.Notify.new()
+pub const answers = tasks.Notify.new()
 const producers = tasks.Notify.new()
 
 // Each producer has its own, so that a batch wakes only those whose messages it took.

@@ -28,6 +28,7 @@ expect_whole_messages() {
 
 expect_whole_messages 'kill -USR1 $pid' 0 '^timed flushes: ' 2
 expect_whole_messages 'kill -TERM $pid; sleep 0.3; kill -USR1 $pid' 143 '^timed flushes: ' 2
+expect_whole_messages 'kill -USR2 $pid' 0 '^no settings file$' 1
 expect_whole_messages ': > input' 1 '^credit-ring: "input": ' 1
 
 # Waits up to 20 seconds for the output to end with this line.
@@ -67,4 +68,28 @@ expect_flow() {
 mkfifo live errors
 expect_flow : 1 'credit-ring: "missing": ' 1 missing
 expect_flow 'kill -USR1 $pid' 0 'timed flushes: ' 2
+expect_flow 'kill -USR2 $pid' 0 'no settings file' 1
+
+# Changes apply at once behind a stalled report too, and their own reports follow in order.
+echo 'threshold 1' > tune.conf
+cat wide > errors &
+exec 3< errors
+sleep 0.3
+"$PROGRAM" --max-wait 1h --settings tune.conf live > out 2> errors &
+pid=$!
+exec 4> live
+kill -USR1 $pid
+sleep 0.3
+for threshold in 4 3 2; do
+  echo "threshold $threshold" > new
+  mv new tune.conf
+  kill -USR2 $pid
+  sleep 0.3
+  seq -f "$threshold.%.0f" $threshold >&4
+  wait_for_output $threshold.$threshold
+done
+exec 4>&-
+cat <&3 > err
+wait $pid
+[ "$(grep -o '^period .: threshold .' err | uniq | tr -cd '0-9')" = 11243342 ]
 trap - EXIT
