@@ -86,9 +86,9 @@ pub fn Period.report(self, queued: Size, now: MonotonicTime) -> Text {
 // at the queue's stamps, so it also finds a stall that no task saw, as while a slow disk blocks
 // them.
 pub fn count_held(now: MonotonicTime) {
-  oldest_wait = Outbox.time_with(1, now)
+  backlog = Outbox.backlog(now) else return
   full_for = Outbox.time_with(CurrentPeriod.policy().threshold, now)
-  CurrentPeriod.count_held(oldest_wait, full_for, Ring.free_slots(), now)
+  CurrentPeriod.count_held(backlog.oldest_wait, full_for, Ring.free_slots(), now)
 }
 
 fn report_at(now: MonotonicTime) -> Text {

@@ -89,6 +89,11 @@ fn run_round(policy: Policy) -> Round {
 
     // A message that's already overdue is only waiting for credit, and a grant wakes the sender.
     if size == 0 { return :idle(policy.time_until_flush(backlog) else forever) }
+
+    // The consumer's turn should come before those of the producers that this batch makes room for.
+    // Otherwise they'd refill the queue first, and even an instant consumer would seem to hold it
+    // up.
+    wakeups.consumer.wake_all()
     (Outbox.waits(size, now), Outbox.take_oldest(size))
   }
 

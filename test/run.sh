@@ -10,6 +10,10 @@ cat c | { "$PROGRAM" a b - 2> err; echo $? > code; } | { sleep 1; cat > out; }
 grep -q '^3,000,000 messages in ' err
 for name in a b c; do grep "^$name" out | cmp - "$name"; done
 
+# A consumer that keeps up with a flood isn't blamed for it.
+"$PROGRAM" a > out 2> err
+awk '/^period / { lasted = $9 } /^held / { held = $4 } END { exit !(held < lasted / 4) }' err
+
 # Hundreds of producers can share a tiny ring.
 seq 1000 > few
 "$PROGRAM" --threshold 4 --slots 4 $(yes few | head -n 200) > out 2> err
