@@ -45,6 +45,21 @@ pub fn Policy.time_held(
   credit: Size,
   span: Duration,
 ) -> Duration {
+  claim if span >= 0s and full_for >= 0s { 0s <= result <= span }
+
+  // It's the length of one stretch, which has just the moments at which a batch was held.
+  claim if oldest_wait >= 0s and full_for >= 0s {
+    ended = if credit == 0 { 0s } else { max(oldest_wait - @max_wait, 0s) }
+    every ago: Duration {
+      if 0s < ago <= span {
+        is_full = full_for >= ago
+        is_overdue = oldest_wait - ago >= @max_wait
+        can_post = (is_full and credit >= @threshold) or (is_overdue and credit > 0)
+        ((is_full or is_overdue) and not can_post) == (ended < ago <= ended + result)
+      }
+    }
+  }
+
   full = min(full_for, span)
   overdue = min(max(oldest_wait - @max_wait, 0s), span)
   if credit == 0 { return max(full, overdue) }

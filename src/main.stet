@@ -37,7 +37,7 @@ claim never uses Log except [Notices.print, cli.read, cli.report]
 claim never uses Exec except [Notices.new]
 claim never uses Net except [Notices.print]
 
-// The ring, the queue, the batches and the report go by the options that were given.
+// The ring and the queue go by the options that were given.
 claim before RingBuffer.new(slots) {
   any cli.read<Options> returned options { slots == options.slots }
 }
@@ -46,10 +46,20 @@ claim before relay.queue(_, _, share) {
   any cli.read<Options> returned options { share == options.slots }
 }
 
+claim before Options.read_policy(used) {
+  any cli.read<Options> returned options { identical(used, options) }
+}
+
+// Each period goes by a pair that one reading returned, and that the credit can reach.
+claim never uses CurrentPeriod.start_next except [periods.change]
+claim never uses periods.change except [reload]
+
 claim before Period.first(policy, _) {
-  any cli.read<Options> returned options {
-    policy.threshold == options.threshold and policy.max_wait == options.max_wait
-  }
+  any Options.read_policy returned read { policy == read }
+}
+
+claim before Period.first(policy, _) {
+  any cli.read<Options> returned options { policy.threshold <= options.slots }
 }
 
 type Slots = Int where 1 <= it <= 1 << 56  // This is any Size but 0.
@@ -75,6 +85,17 @@ Options is cli.Cli {
 
 // Returns the settings that the options give, as any settings file now overrides them.
 fn Options.read_policy(self) -> Policy {
+  claim if succeeds { result.threshold <= @slots }
+  claim if @settings is none {
+    succeeds and result.threshold == @threshold and result.max_wait == @max_wait
+  } else if succeeds {
+    last settings_file.read returned read and result == read
+  }
+
+  claim before settings_file.read(_, fallback, slots) {
+    fallback.threshold == @threshold and fallback.max_wait == @max_wait and slots == @slots
+  }
+
   given = Policy { threshold: @threshold, max_wait: @max_wait }
   file = @settings else return given
   settings_file.read(file.path(), fallback: given, @slots)
@@ -160,6 +181,16 @@ fn relay_inputs(inputs: [Path?], slots: Size, notices: Notices) -> u8 {
 
 // Reads the settings file again and applies it. Returns what to tell the operator.
 fn reload(options: Options) -> Text {
+  // A good reading is applied whole, and a bad one not at all.
+  claim before periods.change(policy) { last Options.read_policy returned read and policy == read }
+  claim after Options.read_policy returned _ { periods.change called }
+  claim options.settings is none or Options.read_policy called
+
+  // The report of a period that ends is passed on.
+  claim every periods.change returned ended {
+    if ended is some(report) { result == report }
+  }
+
   if options.settings is none { return "no settings file" }
 
   // The end of the run would otherwise cut the reading short, and that would look like a bad file.

@@ -93,8 +93,20 @@ pub MessageQueue is Outbox {
   }
 
   fn waits(self, count: Size, now: MonotonicTime) -> Waits {
+    claim result.total_micros
+      == @entries.items()[..count].sum(entry => (now - entry.queued_at).micros())
+    claim every entry in @entries.items()[..count] { now - entry.queued_at <= result.longest }
+    claim result.longest == 0s
+      or any entry in @entries.items()[..count] { now - entry.queued_at == result.longest }
+
     var waits = Waits {}
     for at in 0..count {
+      invariant waits.total_micros
+        == @entries.items()[..at].sum(entry => (now - entry.queued_at).micros())
+      invariant every entry in @entries.items()[..at] { now - entry.queued_at <= waits.longest }
+      invariant waits.longest == 0s
+        or any entry in @entries.items()[..at] { now - entry.queued_at == waits.longest }
+
       wait = now - @entries[at].queued_at
       waits = waits.plus(Waits { total_micros: wait.micros(), longest: wait })
     }

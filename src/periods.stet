@@ -20,8 +20,13 @@ pub type Period {
 }
   claim @tally.threshold == @policy.threshold
 
+spec fn Period.is_empty(self) -> Bool {
+  @tally.is_empty() and @waits == Waits {} and @held == 0s and @held_counted_at == @began_at
+}
+
 pub fn Period.first(policy: Policy, now: MonotonicTime) -> Period {
-  claim result.policy == policy and result.tally.is_empty()
+  claim result.policy == policy and result.is_empty() and result.began_at == now
+  claim result.number == 1 and result.earlier == Totals {}
 
   Period { policy, began_at: now, tally: Tally(policy.threshold), held_counted_at: now }
 }
@@ -34,6 +39,14 @@ pub fn Period.policy(self) -> Policy {
 
 // Counts a batch that was posted against this much credit.
 pub fn Period.record(edit self, size: Size, credit: Size, waits: Waits) {
+  claim @tally.totals().messages == (old @tally).totals().messages + size
+  claim @tally.totals().batches == (old @tally).totals().batches + 1
+  claim @waits.total_micros == old @waits.total_micros + waits.total_micros
+  claim @waits.longest == max(old @waits.longest, waits.longest)
+  claim identical(self, Period { ..old self, tally: @tally, waits: @waits })
+  claim Tally.record.calls.size == 1
+  claim before Tally.record(_, counted, against) { counted == size and against == credit }
+
   @tally.record(size, credit)
   @waits = @waits.plus(waits)
 }
@@ -45,14 +58,26 @@ pub fn Period.count_held(
   credit: Size,
   now: MonotonicTime,
 ) {
+  claim identical(self, Period { ..old self, held: @held, held_counted_at: now })
+
   @held += @policy.time_held(oldest_wait, full_for, credit, span: now - @held_counted_at)
   @held_counted_at = now
 }
 
-fn Period.whole_run(self) -> Totals { @earlier.plus(@tally.totals()) }
+fn Period.whole_run(self) -> Totals {
+  claim result.messages == @earlier.messages + @tally.totals().messages
+  claim result.batches == @earlier.batches + @tally.totals().batches
+
+  @earlier.plus(@tally.totals())
+}
 
 // Replaces this period with one that starts from zero.
 pub fn Period.start_next(edit self, policy: Policy, now: MonotonicTime) {
+  claim @policy == policy and @is_empty() and @began_at == now and @number == old @number + 1
+
+  // What the ended period counted stays in the whole run, once.
+  claim @whole_run() == (old self).whole_run()
+
   self = Period { ..Period.first(policy, now), number: @number + 1, earlier: @whole_run() }
   wakeups.sender.wake_all()
 }
@@ -102,6 +127,15 @@ pub fn report() -> Text { report_at(Clock.monotonic()) }
 // Puts these settings in force, and returns the last report of the period that this ends. Returns
 // none if they're in force already.
 pub fn change(policy: Policy) -> Text? {
+  // A period ends just when the settings differ, and its report goes up to the next one's start.
+  claim any CurrentPeriod.policy returned in_force { (result is none) == (policy == in_force) }
+  claim CurrentPeriod.start_next.calls.size == if result is none { 0 } else { 1 }
+  claim before CurrentPeriod.start_next(next, began_at) {
+    next == policy and last CurrentPeriod.report(_, ended_at) returned _ and ended_at == began_at
+  }
+
+  claim if result is some(text) { last CurrentPeriod.report returned report and text == report }
+
   // No batch can be posted between the report and the next period, and so go unreported.
   without_waiting(() => {
     if policy == CurrentPeriod.policy() { return none }

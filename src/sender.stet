@@ -56,6 +56,17 @@ fn run_round(policy: Policy) -> Round {
       and recorded == credit
   }
 
+  // The waits that it counts are those of the batch's own messages, up to this round's time.
+  claim before CurrentPeriod.record(size, _, counted) {
+    last Outbox.waits(count, until) returned waits
+      and counted == waits
+      and count == size
+      and last Clock.monotonic returned now
+      and until == now
+  }
+
+  claim before Outbox.waits { Outbox.take_oldest never called }
+
   // It's idle until just when the oldest message is overdue. Otherwise only news can help.
   claim if result is :idle(at_most) {
     last Outbox.backlog returned queued

@@ -30,6 +30,10 @@ data Given { threshold: Threshold? = none, max_wait: MaxWait? = none }
 
 Given is cli.Cli
 
+spec fn Given.fits(self, slots: Size) -> Bool {
+  if @threshold is some(threshold) { threshold <= slots }
+}
+
 // This uses the options' own parser, so that the two accept just the same values.
 fn parse_as_option(name: Str, value: [u8]) -> Given? {
   option = "--{name}={try value.utf8()}"
@@ -40,6 +44,8 @@ const blanks = ascii_set(" \t")
 
 // Takes a line that has no blanks around it.
 fn Given.add(edit self, line: [u8], slots: Size) {
+  claim if (old self).fits(slots) { @fits(slots) }
+
   if line.ends_with("\r") { fail Mistake.carriage_return }
   gap = line.find_in(blanks) else line.size
   name = line[..gap]
@@ -58,8 +64,12 @@ fn Given.add(edit self, line: [u8], slots: Size) {
 }
 
 fn parse(file: Str, contents: [u8], fallback: Policy, slots: Size) -> Policy {
+  claim if succeeds and fallback.threshold <= slots { result.threshold <= slots }
+
   var given = Given {}, number = 0
   for whole_line in contents.split('\n') {
+    invariant given.fits(slots)
+
     number += 1
     line = whole_line.trim_chars(blanks)
     if line.is_empty() or line.starts_with("#") { continue }
@@ -74,6 +84,8 @@ fn parse(file: Str, contents: [u8], fallback: Policy, slots: Size) -> Policy {
 
 // Returns the file's settings, and those of `fallback` for any that it omits.
 pub fn read(path: Path, fallback: Policy, slots: Size) -> Policy {
+  claim if succeeds and fallback.threshold <= slots { result.threshold <= slots }
+
   // Just opening a named pipe would let its writer start, and then break it.
   if io.stat(path) is some(stat) and stat.kind is not :file {
     fail NotRegular { file: path.display() }

@@ -85,6 +85,8 @@ pub fn Tally.record(edit self, size: Size, credit: Size) {
 }
 
 pub fn Tally.totals(self) -> Totals {
+  claim result.messages == @messages and result.batches == @batches.values().sum()
+
   Totals { messages: @messages, batches: @batches.values().sum() }
 }
 
