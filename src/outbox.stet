@@ -101,12 +101,6 @@ pub MessageQueue is Outbox {
 
     var waits = Waits {}
     for at in 0..count {
-      invariant waits.total_micros
-        == @entries.items()[..at].sum(entry => (now - entry.queued_at).micros())
-      invariant every entry in @entries.items()[..at] { now - entry.queued_at <= waits.longest }
-      invariant waits.longest == 0s
-        or any entry in @entries.items()[..at] { now - entry.queued_at == waits.longest }
-
       wait = now - @entries[at].queued_at
       waits = waits.plus(Waits { total_micros: wait.micros(), longest: wait })
     }

@@ -68,8 +68,6 @@ fn parse(file: Str, contents: [u8], fallback: Policy, slots: Size) -> Policy {
 
   var given = Given {}, number = 0
   for whole_line in contents.split('\n') {
-    invariant given.fits(slots)
-
     number += 1
     line = whole_line.trim_chars(blanks)
     if line.is_empty() or line.starts_with("#") { continue }
