@@ -31,7 +31,7 @@
 - An input that's also the output's file or pipe is refused before anything is read. If it's an empty file, as in `*.log > merged.log`, it's just skipped.
 - A file is read up to the size that it had when it was opened. To follow one, pipe in `tail -f`.
 - If the output fails, the run ends at once, and what's queued or in the ring is lost. The report counts what was posted to the ring.
-- The report counts from the start of the current period, apart from its last two lines. A flush is "short of credit" if the credit was below the threshold, even if the messages were too.
+- The report counts from the start of the current period, apart from "queued now" and "whole run". A flush is "short of credit" if the credit was below the threshold, even if the messages were too.
 - The report's times are rounded to the nearest tenth of a millisecond, and a tie goes up.
 - A value in the settings file is the rest of its line, so `max-wait 1min 30s` works, and a comment can't follow a value.
 - The settings file's lines end with a line feed alone. A carriage return or a byte-order mark makes a line wrong, but a comment may hold any bytes.
