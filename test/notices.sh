@@ -3,8 +3,9 @@
 set -eu
 trap 'kill -KILL $pid 2> /dev/null || true' EXIT
 
-# Each line is larger than a pipe, so the consumer is nearly always in the middle of one.
-{ head -c 200000 /dev/zero | tr '\0' x; echo; } > line
+# Each line is larger than a pipe, which may grow to 1 MiB, so the consumer is nearly always in the
+# middle of one.
+{ head -c 1100000 /dev/zero | tr '\0' x; echo; } > line
 for _ in $(seq 40); do cat line; done > wide
 mkfifo both
 
