@@ -1,17 +1,19 @@
 # Notes
 
 ## Open questions
-- **What should give way if the settings keep changing while nobody reads standard error?** A change has to apply at once, its report has to be printed, and memory mustn't grow with periods, which can't all hold forever. Here changes apply at once until 1,000 notices are waiting to be printed. The next reading then waits for room, so no period's report is lost. Dropping reports would keep the changes prompt instead.
+- **What should happen if the slots are lowered below what the ring holds?** The ticket only describes a rise. Here the change is accepted and no message is dropped, so the ring stays above its new size until the consumer catches up, and nothing is posted meanwhile. Refusing such a file would keep the ring within its size, but whether a file is good would then depend on the moment.
 
 ## Rules that must always hold
 1. Every message is posted exactly once.
 2. Messages are posted in the order that they were queued.
 3. Each post follows its own fresh credit read, and is never larger than the credit that the read returned.
-4. The ring never overflows: the total posted never exceeds the total credit granted.
-5. Each batch is planned by one valid pair of settings, the pair then in force. It reaches that threshold unless its oldest message has waited that max-wait.
+4. The ring never overflows: the total posted never exceeds the total credit granted, and no post takes the ring above the slots then in force.
+5. Each batch is planned by one valid set of settings, the set then in force. It reaches that threshold unless its oldest message has waited that max-wait.
 6. A message that has waited too long isn't held back while there's credit for it.
 7. Every posted message and batch is counted in exactly one period, so the periods add up to the whole run.
 8. Memory doesn't grow with messages or periods.
+9. Each period goes by the three values of one reading, and its threshold is never above its slots.
+10. A bad settings file changes none of the three.
 
 ## Other rules that a user would notice
 - The consumer is a task of the same command, which writes each message to standard output. Each input is a producer, and each line is a message.
@@ -21,10 +23,12 @@
 - A file that's rewritten during a run is an error only if a read finds it shorter. If it has grown again by then, old and new bytes are joined with no warning.
 - A named pipe's input ends when its last writer closes it, as with `cat`, and a later writer blocks.
 - A batch is as large as the queue and the credit allow, so it may be well above the threshold.
-- A producer stops reading while it has `--slots` messages queued. A message's wait starts when it's queued, and not while it's still in a pipe.
+- A producer stops reading while it has its share queued, which is as many messages as the slots in force. A message's wait starts when it's queued, and not while it's still in a pipe.
+- Raising the slots grants the difference as credit. Lowering them takes it back, first from unused credit and then from the consumer's next grants.
+- A producer that's above its share after the slots are lowered keeps what it has queued, and queues no more until it's below. That includes a line that it was already reading.
 - Lines from different inputs are interleaved in the order that they were queued. Nothing marks which input a line came from.
 - A message is any bytes up to a line feed, of any length. Blank lines and repeats count.
-- At a stop signal, whole lines that were already read are queued and go out, even beyond `--slots`.
+- At a stop signal, whole lines that were already read are queued and go out, even beyond the producer's share.
 - At a stop signal or a read error, a line that has only partly been read isn't a message, and is dropped.
 - An input that can't be read is reported at once, and the others go on. All inputs are opened at the start, so that includes any beyond the system's limit on open files.
 - A pipe or a device is read once, however many of its names are given. A file is read once for each.
@@ -40,4 +44,5 @@
 - If standard error leads to the same place as the output, as after `2>&1`, a report or an error comes between messages, and so waits while the consumer is stalled.
 - Otherwise messages keep flowing while nobody reads standard error, but the command doesn't end until its report has been written.
 - What the signals print comes in the order that they were handled. A SIGUSR1 report that's still waiting to be printed is replaced if the next signal asks for another.
+- Once 1,000 notices are unprinted, the next reading of the settings waits for room. No period's report is dropped.
 - Nothing is saved, so killing the command loses what's queued.
