@@ -2,9 +2,10 @@
 
 pub type Threshold = Int where it >= 1
 pub type MaxWait = Duration where it >= 0s
+pub type Slots = Int where 1 <= it <= 1 << 56  // This is any Size but 0.
 
 // What operators tune.
-pub data Policy { threshold: Threshold, max_wait: MaxWait }
+pub data Policy { threshold: Threshold, max_wait: MaxWait, slots: Slots }
 
 // The messages that are queued. There's at least one, or there would be no oldest.
 pub data Backlog { size: Size, oldest_wait: Duration } where size >= 1

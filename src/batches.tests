@@ -1,4 +1,4 @@
-const policy = Policy { threshold: 4, max_wait: 100ms }
+const policy = Policy { threshold: 4, max_wait: 100ms, slots: 9 }
 
 fn backlog(size: Size, oldest_wait: Duration) -> Backlog { Backlog { size, oldest_wait } }
 

@@ -5,7 +5,7 @@ import io
 import sockets
 import system
 import tasks
-import ./batches { MaxWait, Policy, Threshold }
+import ./batches { MaxWait, Policy, Slots, Threshold }
 import ./notices { Notices }
 import ./outbox { MessageQueue, Outbox, Producer }
 import ./periods { CurrentPeriod, Period }
@@ -62,8 +62,6 @@ claim before Period.first(policy, _) {
   any cli.read<Options> returned options { policy.threshold <= options.slots }
 }
 
-type Slots = Int where 1 <= it <= 1 << 56  // This is any Size but 0.
-
 // Reads lines from all inputs at once, and passes them to standard output in batches.
 data Options {
   inputs: List<cli.FileOrDash>,  // files or named pipes; - or none at all means standard input
@@ -96,7 +94,7 @@ fn Options.read_policy(self) -> Policy {
     fallback.threshold == @threshold and fallback.max_wait == @max_wait and slots == @slots
   }
 
-  given = Policy { threshold: @threshold, max_wait: @max_wait }
+  given = Policy { threshold: @threshold, max_wait: @max_wait, slots: @slots }
   file = @settings else return given
   settings_file.read(file.path(), fallback: given, @slots)
 }

@@ -120,6 +120,7 @@ test "a run ends with a report of its batches" with scenarios {
       stderr: """
         no batches were posted
         period 1: threshold 32, max-wait 100.0 ms, lasted 0.0 ms
+        slots: 256
         held for credit: 0.0 ms
         queued now: 0
         whole run: 0 messages in 0 batches
@@ -138,12 +139,21 @@ test "a run ends with a report of its batches" with scenarios {
         100-199%     1
         200% or more 0
       period 1: threshold 2, max-wait 100.0 ms, lasted 100.0 ms
+      slots: 2
       waits: 33.3 ms on average, 100.0 ms at most
       held for credit: 0.0 ms
       queued now: 0
       whole run: 3 messages in 2 batches
 
       """
+  })
+}
+
+test "the report gives the slots without commas" with scenarios {
+  with_tool(() => {
+    outcome = run_command("-s 2000")
+    expect outcome.exit_code == 0 and outcome.stdout == ""
+    expect outcome.stderr.contains("\nslots: 2000\n")
   })
 }
 
@@ -225,6 +235,7 @@ test "only Ctrl-C cuts short the drain after a signal" with scenarios {
     expect process.wait_for_exit(1s) is none and process.stderr() == """
       no batches were posted
       period 1: threshold 32, max-wait 60000.0 ms, lasted 2000.0 ms
+      slots: 256
       held for credit: 0.0 ms
       queued now: 2
       whole run: 0 messages in 0 batches
@@ -362,6 +373,7 @@ test "a change applies at once to what's queued, which counts in the new period"
     expect retune(process, contents) == """
       no batches were posted
       period 1: threshold 32, max-wait 3600000.0 ms, lasted 2000.0 ms
+      slots: 256
       held for credit: 0.0 ms
       queued now: 3
       whole run: 0 messages in 0 batches
@@ -373,6 +385,7 @@ test "a change applies at once to what's queued, which counts in the new period"
     expect process.wait_for_exit(1s) == 0
     expect process.stderr().ends_with("""
       period 2: {settings}, lasted 1.0 ms
+      slots: 256
       waits: 2000.0 ms on average, 2000.0 ms at most
       held for credit: 0.0 ms
       queued now: 0

@@ -1,4 +1,4 @@
-// A period is a stretch of the run under one pair of settings. It holds those settings along with
+// A period is a stretch of the run under one set of settings. It holds those settings along with
 // the counts of what they did, so that neither can change without the other.
 import ./batches { Policy }
 import ./outbox { Outbox }
@@ -93,6 +93,7 @@ pub fn Period.report(self, queued: Size, now: MonotonicTime) -> Text {
     @tally.report(),
     "period {@number}: threshold {@policy.threshold}, max-wait {milliseconds(@policy.max_wait)}, "
       + "lasted {milliseconds(now - @began_at)}",
+    "slots: {@policy.slots}",
   ]
 
   messages = @tally.totals().messages

@@ -1,4 +1,4 @@
-const policy = Policy { threshold: 8, max_wait: 250ms }
+const policy = Policy { threshold: 8, max_wait: 250ms, slots: 2000 }
 
 test "times are rounded to a tenth of a millisecond, and have no commas" {
   expect [0s, 49us, 50us, 949us, 950us, 1h].map(time => milliseconds(time))
@@ -11,6 +11,7 @@ test "a period without a batch is still reported" {
   expect Period.first(policy, start).report(queued: 3, start + 12345.6ms) == """
     no batches were posted
     period 1: threshold 8, max-wait 250.0 ms, lasted 12345.6 ms
+    slots: 2000
     held for credit: 0.0 ms
     queued now: 3
     whole run: 0 messages in 0 batches
@@ -34,13 +35,13 @@ test "the waits of a long run may add up to more than any Duration" {
   expect period.report(queued: 0, start).contains("\nwaits: 3600000.0 ms on average, ")
 }
 
-test "the next period starts from zero, and has its own threshold" {
+test "the next period starts from zero, and has its own settings" {
   start = Clock.monotonic()
   var period = Period.first(policy, start)
   period.record(1099, credit: 2000, Waits { total_micros: 9_000_000, longest: 1s })
   period.record(1, credit: 1, Waits { total_micros: 1_000_000, longest: 1s })
   period.count_held(1s, full_for: 1s, credit: 0, start + 1s)
-  period.start_next(Policy { threshold: 2, max_wait: 1ms }, start + 1s)
+  period.start_next(Policy { threshold: 2, max_wait: 1ms, slots: 1024 }, start + 1s)
   period.record(2, credit: 2, Waits { total_micros: 600, longest: 500us })
   expect period.report(queued: 0, start + 3s) == """
     2 messages in 1 batch, 2.0 on average
@@ -53,6 +54,7 @@ test "the next period starts from zero, and has its own threshold" {
       100-199%     1
       200% or more 0
     period 2: threshold 2, max-wait 1.0 ms, lasted 2000.0 ms
+    slots: 1024
     waits: 0.3 ms on average, 0.5 ms at most
     held for credit: 0.0 ms
     queued now: 0

@@ -40,7 +40,7 @@ TimedRing is Ring {
 }
 
 with Ring = RingBuffer(slots), Outbox = MessageQueue(producers), Delivered = Deliveries {}
-with CurrentPeriod = Period.first(Policy { threshold: 1, max_wait: 1s }, Clock.monotonic())
+with CurrentPeriod = Period.first(Policy { threshold: 1, max_wait: 1s, slots }, Clock.monotonic())
 
 fn numbered(producer: Producer, number: Int) -> Message { [u8(producer), u8(number)] }
 
@@ -191,7 +191,7 @@ fn expect_every_rule(policy: Policy, pauses: [List<Duration>]) {
 }
 
 test "the rules hold in whatever order the tasks run" {
-  policy = Policy { threshold: 3, max_wait: 10ms }
+  policy = Policy { threshold: 3, max_wait: 10ms, slots }
   pauses: List<List<Duration>> = [List.filled(9, 0s), [1ms, 0s, 9ms, 10ms], [10ms, 40ms]]
   delivery_time = each(0s, 10ms)
   always(is_within_credit, () => simulate(() => relay(policy, pauses, delivery_time)))
@@ -214,7 +214,7 @@ test "the rules hold for any tuning and timing" (
   delivery: Pause,
   timings: [Pauses; producers],
 ) {
-  policy = Policy { threshold, max_wait: max_wait.time }
+  policy = Policy { threshold, max_wait: max_wait.time, slots }
   pauses = timings.map(own => own.map(pause => pause.time))
   always(is_within_credit, () => relay(policy, pauses, delivery.time))
   expect_every_rule(policy, pauses)
@@ -227,7 +227,7 @@ test "each batch is posted and delivered at the moment that it's due" (
   timings: [Pauses; producers],
 ) {
   sim.set_max_delay(0ms)
-  policy = Policy { threshold, max_wait: max_wait.time }
+  policy = Policy { threshold, max_wait: max_wait.time, slots }
   relay(policy, timings.map(own => own.map(pause => pause.time)), delivery.time)
   expect lateness(policy) == List.filled(posted_batches().size, 0s)
   expect_prompt_deliveries(delivery.time)
@@ -240,7 +240,7 @@ test "the report's times are those that the test noted for itself" (
   timings: [Pauses; producers],
 ) {
   sim.set_max_delay(0ms)
-  policy = Policy { threshold, max_wait: max_wait.time }
+  policy = Policy { threshold, max_wait: max_wait.time, slots }
   relay(policy, timings.map(own => own.map(pause => pause.time)), delivery.time)
   report = Timeline.reported.calls[0].args.report
   expect report.contains("\nheld for credit: {milliseconds(time_held(policy).micros())}\n")
@@ -263,7 +263,7 @@ type Changes = List<Change> where it.size <= 8
 fn make_changes(changes: [Change]) {
   for change in changes {
     if tasks.sleep(change.after.time) is not :woke { return }
-    policy = Policy { threshold: change.threshold, max_wait: change.max_wait.time }
+    policy = Policy { threshold: change.threshold, max_wait: change.max_wait.time, slots }
     if periods.change(policy) is some(report) {
       Timeline.reported(report)
       Timeline.changed(policy, posts_before: Timeline.posted.calls.size)
@@ -288,7 +288,7 @@ fn expect_period(report: Str, policy: Policy, first_post: Size, end_post: Size) 
 
 // Relays the messages while the settings change, and checks each period against its own.
 fn expect_every_period(pauses: [List<Duration>], delivery_time: Duration, changes: [Change]) {
-  var policy = Policy { threshold: 3, max_wait: 10ms }, first_post = 0
+  var policy = Policy { threshold: 3, max_wait: 10ms, slots }, first_post = 0
   always(is_within_credit, () => simulate(() => relay(policy, pauses, delivery_time, changes)))
   expect_fresh_credit_reads()
   expect Delivered.all() == Outbox.add.calls.map(call => call.args.message)
@@ -331,7 +331,7 @@ test "a flood waits for a slow consumer, and doesn't crowd out a quiet producer"
   pauses: List<List<Duration>> = [List.filled(100, 0s), [1ms, 1ms, 1ms]]
   always(
     () => Outbox.queued_by(0) <= slots,
-    () => relay(Policy { threshold: 2, max_wait: 1h }, pauses, delivery_time: 1s),
+    () => relay(Policy { threshold: 2, max_wait: 1h, slots }, pauses, delivery_time: 1s),
   )
 
   // Only a full ring and the flood's share of the queue were ahead of it.
@@ -340,13 +340,13 @@ test "a flood waits for a slow consumer, and doesn't crowd out a quiet producer"
 
 test "a producer stays within its share, however long the consumer stalls" {
   pauses: List<List<Duration>> = [List.filled(20, 0s)]
-  policy = Policy { threshold: 2, max_wait: 1s }
+  policy = Policy { threshold: 2, max_wait: 1s, slots }
   always(() => Outbox.queued_by(0) <= slots, () => relay(policy, pauses, delivery_time: 1000h))
   expect_every_rule(policy, pauses)
 }
 
 test "whenever the producers are stopped, all that they queued is delivered" {
-  policy = Policy { threshold: 3, max_wait: 10ms }
+  policy = Policy { threshold: 3, max_wait: 10ms, slots }
   pauses: List<List<Duration>> = [List.filled(12, 0s), List.filled(5, 7ms)]
   always(is_within_credit, () => simulate(() => {
     tasks.limit_waits(1ms * Sim.below(60), () => relay(policy, pauses, delivery_time: 10ms))

@@ -5,9 +5,9 @@ import ./outbox { MessageQueue }
 import ./periods { Period }
 import ./ring { RingBuffer }
 
-const policy = Policy { threshold: 3, max_wait: 100ms }
+const policy = Policy { threshold: 3, max_wait: 100ms, slots: 5 }
 
-with Ring = RingBuffer(slots: 5),
+with Ring = RingBuffer(policy.slots),
   Outbox = MessageQueue(producers: 1),
   CurrentPeriod = Period.first(policy, Clock.monotonic())
 
@@ -142,12 +142,12 @@ test "a stall that spans a change is divided between the periods" {
     add("a b c d e f g h")
     expect held_after(30ms) == "30.0 ms"
     _ = tasks.sleep(10ms)
-    ended = periods.change(Policy { threshold: 2, max_wait: 1h })
+    ended = periods.change(Policy { threshold: 2, max_wait: 1h, slots: 5 })
     expect ended is some(report) and report.contains("held for credit: 40.0 ms")
     expect held_after(25ms) == "25.0 ms"
 
     // Now nothing is due, so nothing is held.
-    _ = periods.change(Policy { threshold: 4, max_wait: 1h })
+    _ = periods.change(Policy { threshold: 4, max_wait: 1h, slots: 5 })
     expect held_after(1s) == "0.0 ms"
   })
 }

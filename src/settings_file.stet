@@ -77,6 +77,7 @@ fn parse(file: Str, contents: [u8], fallback: Policy, slots: Size) -> Policy {
   Policy {
     threshold: given.threshold else fallback.threshold,
     max_wait: given.max_wait else fallback.max_wait,
+    slots: fallback.slots,
   }
 }
 

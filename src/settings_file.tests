@@ -1,4 +1,4 @@
-const fallback = Policy { threshold: 32, max_wait: 100ms }
+const fallback = Policy { threshold: 32, max_wait: 100ms, slots: 64 }
 
 fn parsed(contents: [u8]) -> Policy { parse("tune.conf", contents, fallback, slots: 64) }
 
@@ -6,7 +6,7 @@ test "a setting that's omitted keeps its fallback" {
   expect parsed("") == fallback
   expect parsed("threshold 64\n") == Policy { ..fallback, threshold: 64 }
   expect parsed("max-wait 0s") == Policy { ..fallback, max_wait: 0s }
-  expect parsed("max-wait 1h\nthreshold 1\n") == Policy { threshold: 1, max_wait: 1h }
+  expect parsed("max-wait 1h\nthreshold 1\n") == Policy { threshold: 1, max_wait: 1h, slots: 64 }
 }
 
 test "blanks and comments are ignored" {
@@ -16,7 +16,8 @@ test "blanks and comments are ignored" {
 }
 
 test "values are written as the options' are" {
-  expect parsed("threshold +04\nmax-wait 1min 30s") == Policy { threshold: 4, max_wait: 90s }
+  expect parsed("threshold +04\nmax-wait 1min 30s")
+    == Policy { threshold: 4, max_wait: 90s, slots: 64 }
 }
 
 table BadFile     | contents: Str                          | number: Int | mistake: Mistake {

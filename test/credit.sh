@@ -8,9 +8,9 @@ wait_for_report() {
   for _ in $(seq 200); do
     kill -USR1 $pid
     sleep 0.1
-    if [ "$(tail -n 14 err | head -n 2)" = "$(printf '%s\n%s' "$1" "$2")" ]; then return; fi
+    if [ "$(tail -n 15 err | head -n 2)" = "$(printf '%s\n%s' "$1" "$2")" ]; then return; fi
   done
-  echo "expected '$1' and '$2', but got: $(tail -n 14 err)"
+  echo "expected '$1' and '$2', but got: $(tail -n 15 err)"
   exit 1
 }
 
