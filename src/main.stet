@@ -37,11 +37,7 @@ claim never uses Log except [Notices.print, cli.read, cli.report]
 claim never uses Exec except [Notices.new]
 claim never uses Net except [Notices.print]
 
-// The ring and the queue go by the options that were given.
-claim before RingBuffer.new(slots) {
-  any cli.read<Options> returned options { slots == options.slots }
-}
-
+// The queue goes by the options that were given.
 claim before relay.queue(_, _, share) {
   any cli.read<Options> returned options { share == options.slots }
 }
@@ -52,10 +48,13 @@ claim before Options.read_policy(used) {
 
 // Each period goes by a pair that one reading returned, and that the credit can reach.
 claim never uses CurrentPeriod.start_next except [periods.change]
+claim never uses Ring.resize except [periods.change]
 claim never uses periods.change except [reload]
 
-claim before Period.first(policy, _) {
-  any Options.read_policy returned read { policy == read }
+claim before Period.first(policy, _) { last Options.read_policy returned read and policy == read }
+
+claim before RingBuffer.new(slots) {
+  last Options.read_policy returned read and slots == read.slots
 }
 
 claim before Period.first(policy, _) {
@@ -238,7 +237,7 @@ fn main() -> u8 {
     return 2
   }
 
-  (exit_code, stopped_by) = with Ring = RingBuffer(options.slots),
+  (exit_code, stopped_by) = with Ring = RingBuffer(policy.slots),
       Outbox = MessageQueue(producers: inputs.size),
       CurrentPeriod = Period.first(policy, Clock.monotonic()) {
     // These signals stop the reading, and what has been read still goes out.

@@ -108,9 +108,9 @@ pub fn Period.report(self, queued: Size, now: MonotonicTime) -> Text {
   lines.join("\n")
 }
 
-// Brings the time held for credit up to now. Call it before each post and each grant. It looks back
-// at the queue's stamps, so it also finds a stall that no task saw, as while a slow disk blocks
-// them.
+// Brings the time held for credit up to now. Call it before each post, grant and resize. It looks
+// back at the queue's stamps, so it also finds a stall that no task saw, as while a slow disk
+// blocks them.
 pub fn count_held(now: MonotonicTime) {
   backlog = Outbox.backlog(now) else return
   full_for = Outbox.time_with(CurrentPeriod.policy().threshold, now)
@@ -135,6 +135,10 @@ pub fn change(policy: Policy) -> Text? {
     next == policy and last CurrentPeriod.report(_, ended_at) returned _ and ended_at == began_at
   }
 
+  // The ring is resized along with each new period, and to that period's slots.
+  claim Ring.resize.calls.size == CurrentPeriod.start_next.calls.size
+  claim before Ring.resize(slots) { slots == policy.slots }
+
   claim if result is some(text) { last CurrentPeriod.report returned report and text == report }
 
   // No batch can be posted between the report and the next period, and so go unreported.
@@ -143,6 +147,7 @@ pub fn change(policy: Policy) -> Text? {
     now = Clock.monotonic()
     last_report = report_at(now)
     CurrentPeriod.start_next(policy, now)
+    Ring.resize(policy.slots)
     last_report
   })
 }

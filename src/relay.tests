@@ -31,7 +31,7 @@ port Timeline {
 type TimedRing {}
 
 TimedRing is Ring {
-  forward credit, free_slots, close, receive, grant, is_finished
+  forward credit, free_slots, close, receive, grant, resize, is_finished
 
   fn post(self, take batch: List<Message>) {
     Timeline.posted(Clock.monotonic(), batch.size)

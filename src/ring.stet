@@ -3,20 +3,28 @@ import ./wakeups
 
 pub type Message = List<u8>
 
-// The sender calls `credit`, `post` and `close`, the report `free_slots`, and the consumer the
-// rest.
-pub shared port Ring = RingBuffer { credit, free_slots, post, close, receive, grant, is_finished }
+// The sender calls `credit`, `post` and `close`, the report `free_slots`, a change of settings
+// `resize`, and the consumer the rest.
+pub shared port Ring = RingBuffer {
+  credit,
+  free_slots,
+  post,
+  close,
+  receive,
+  grant,
+  resize,
+  is_finished,
+}
 
 pub type RingBuffer {
   slots: Size,
-  free: Size,
+  free: Int,  // This is negative while the ring holds more than a resize has left it slots for.
   unread: Deque<Message> = Deque(),
   received: Size = 0,  // The consumer has these, and hasn't granted their slots back yet.
   is_closed: Bool = false,
 }
-  // Credit is never made up or lost, so the ring never overflows.
+  // Credit is never made up or lost.
   claim @free + @unread.size + @received == @slots
-  claim every method { @slots == old @slots }
 
 // Returns an empty ring, all of whose slots are granted as credit.
 pub fn RingBuffer.new(slots: Size) -> RingBuffer {
@@ -26,22 +34,25 @@ pub fn RingBuffer.new(slots: Size) -> RingBuffer {
 }
 
 pub fn RingBuffer.credit(self) -> Size {
-  claim result == @slots - @unread.size - @received
+  claim result == max(@slots - @unread.size - @received, 0)
 
-  @free
+  max(@free, 0)
 }
 
 // This is apart from `credit`, so that a look for the report can't pass for the read before a post.
 pub fn RingBuffer.free_slots(self) -> Size {
   claim result == @credit()
 
-  @free
+  max(@free, 0)
 }
 
 pub fn RingBuffer.post(edit self, take batch: List<Message>) {
   require batch.size <= @free, not @is_closed
   claim @unread.items() == old @unread.items() + old batch
-  claim @free == old @free - (old batch).size and not @is_closed
+  claim @free == old @free - (old batch).size and not @is_closed and @slots == old @slots
+
+  // No post overflows the ring.
+  claim @unread.size + @received <= @slots
 
   @free -= batch.size
   for message in take batch { @unread.push_back(message) }
@@ -50,7 +61,7 @@ pub fn RingBuffer.post(edit self, take batch: List<Message>) {
 
 // Tells the consumer that nothing more will be posted.
 pub fn RingBuffer.close(edit self) {
-  claim @is_closed and @unread == old @unread and @free == old @free
+  claim @is_closed and @unread == old @unread and @free == old @free and @slots == old @slots
 
   @is_closed = true
   wakeups.consumer.wake_all()
@@ -59,7 +70,7 @@ pub fn RingBuffer.close(edit self) {
 // Hands over every unread message. Their slots stay in use until they're granted back.
 pub fn RingBuffer.receive(edit self) -> List<Message> {
   claim result == old @unread.items() and @unread.is_empty()
-  claim @free == old @free and @is_closed == old @is_closed
+  claim @free == old @free and @is_closed == old @is_closed and @slots == old @slots
 
   @received += @unread.size
   replace(edit @unread, Deque()).into_list()
@@ -68,9 +79,19 @@ pub fn RingBuffer.receive(edit self) -> List<Message> {
 pub fn RingBuffer.grant(edit self, count: Size) {
   require count <= @received
   claim @free == old @free + count and @unread == old @unread and @is_closed == old @is_closed
+  claim @slots == old @slots
 
   @received -= count
   @free += count
+  wakeups.sender.wake_all()
+}
+
+// Keeps every message. If they don't all fit, there's no credit until enough have been delivered.
+pub fn RingBuffer.resize(edit self, slots: Size) {
+  claim identical(self, RingBuffer { ..old self, slots, free: @free })
+
+  @free += slots - @slots
+  @slots = slots
   wakeups.sender.wake_all()
 }
 

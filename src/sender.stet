@@ -1,5 +1,5 @@
-// Moves batches from the outbox to the ring. There's only one sender, so credit that it has read
-// can grow before it posts, but never shrink.
+// Moves batches from the outbox to the ring. A change of settings can take credit back, so no
+// other task runs between a round's credit read and its post.
 import tasks
 import ./batches { Policy }
 import ./outbox { Outbox }

@@ -151,3 +151,27 @@ test "a stall that spans a change is divided between the periods" {
     expect held_after(1s) == "0.0 ms"
   })
 }
+
+test "more slots end a stall at once, and the stall counts in the period that had it" {
+  beside_sender(() => {
+    add("a b c d e f g h i")
+    expect posts_after(40ms) == "a b c d e"
+    ended = periods.change(Policy { ..policy, slots: 9 })
+    expect ended is some(report) and report.contains("held for credit: 40.0 ms")
+    expect posts_after(1ms) == "a b c d e | f g h i" and held_after(1s) == "0.0 ms"
+  })
+}
+
+test "after the slots are lowered, even an overdue message is held until the ring has room" {
+  beside_sender(() => {
+    add("a b c d")
+    expect posts_after(1ms) == "a b c d"
+    _ = periods.change(Policy { threshold: 2, max_wait: 0s, slots: 2 })
+    add("e f g")
+    expect held_after(1s) == "1000.0 ms"
+    free_slots(2)
+    expect held_after(1s) == "2000.0 ms" and posts_after(0s) == "a b c d"
+    free_slots(1)
+    expect posts_after(1ms) == "a b c d | e"
+  })
+}
