@@ -37,11 +37,7 @@ claim never uses Log except [Notices.print, cli.read, cli.report]
 claim never uses Exec except [Notices.new]
 claim never uses Net except [Notices.print]
 
-// The queue goes by the options that were given.
-claim before relay.queue(_, _, share) {
-  any cli.read<Options> returned options { share == options.slots }
-}
-
+// The settings are read by the options that were given.
 claim before Options.read_policy(used) {
   any cli.read<Options> returned options { identical(used, options) }
 }
@@ -100,13 +96,10 @@ fn Options.read_policy(self) -> Policy {
 
 // Queues each line of the input. Returns false if it couldn't be read, which doesn't stop the other
 // producers.
-fn produce(producer: Producer, input: Path?, share: Size, notices: Notices) -> Bool {
+fn produce(producer: Producer, input: Path?, notices: Notices) -> Bool {
   // Each line that's read is queued once and unchanged, before the next is read.
-  claim before relay.queue(owner, message, limit) {
-    owner == producer
-      and limit == share
-      and last io.Reader.read_until returned some(line)
-      and message == line
+  claim before relay.queue(owner, message) {
+    owner == producer and last io.Reader.read_until returned some(line) and message == line
   }
 
   claim before relay.queue {
@@ -133,7 +126,7 @@ fn produce(producer: Producer, input: Path?, share: Size, notices: Notices) -> B
 
   {
     var reader = io.reader_or_stdin(input)
-    while reader.read_until('\n') is some(line) { relay.queue(producer, line, share) }
+    while reader.read_until('\n') is some(line) { relay.queue(producer, line) }
   } catch e {
     if e.reason is :canceled { return true }
     notices.print("credit-ring: {e}")
@@ -158,15 +151,14 @@ fn write_lines(messages: [Message]) {
 }
 
 // Relays every input to its end, and returns the exit code.
-fn relay_inputs(inputs: [Path?], slots: Size, notices: Notices) -> u8 {
+fn relay_inputs(inputs: [Path?], notices: Notices) -> u8 {
   // Each input has a producer, and so a share of the queue, of its own.
-  claim before produce(producer, input, _, _) {
+  claim before produce(producer, input, _) {
     producer < inputs.size and identical(input, inputs[producer])
   }
 
-  // With a ring's worth of the queue, any one producer can fill a batch by itself.
   were_read = relay.run(
-    () => tasks.map_index(inputs.size, at => produce(at, inputs[at], share: slots, notices)),
+    () => tasks.map_index(inputs.size, at => produce(at, inputs[at], notices)),
     write_lines,
   ) catch e {
     notices.print("credit-ring: messages were lost: {e}")
@@ -242,7 +234,7 @@ fn main() -> u8 {
       CurrentPeriod = Period.first(policy, Clock.monotonic()) {
     // These signals stop the reading, and what has been read still goes out.
     with_controls(options, notices, () => sockets.until_signal([:int, :term, :hup], forever, () => {
-      relay_inputs(inputs, options.slots, notices)
+      relay_inputs(inputs, notices)
     }))
   }
 

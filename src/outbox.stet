@@ -24,6 +24,9 @@ pub port Outbox {
   take_oldest(count: Size) -> List<Message>
     claim result.size == count
 
+  // Has each paused producer look again at its share.
+  wake_producers()
+
   // Tells the sender that nothing more will be added.
   close()
   is_closed() readonly -> Bool
@@ -127,6 +130,10 @@ pub MessageQueue is Outbox {
     }
 
     batch
+  }
+
+  fn wake_producers(self) {
+    for producer in 0..@counts.size { wakeups.producer(producer).wake_all() }
   }
 
   fn close(edit self) {

@@ -148,6 +148,7 @@ pub fn change(policy: Policy) -> Text? {
     last_report = report_at(now)
     CurrentPeriod.start_next(policy, now)
     Ring.resize(policy.slots)
+    Outbox.wake_producers()
     last_report
   })
 }

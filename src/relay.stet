@@ -1,15 +1,29 @@
 // Runs the producers, the sender and the consumer side by side.
 import tasks
 import ./outbox { Outbox, Producer }
-import ./periods
+import ./periods { CurrentPeriod }
 import ./ring { Message, Ring }
 import ./sender
 import ./wakeups
 
-// Queues a message, and then waits while this producer has `share` or more queued. Each producer
-// has a share of its own, so that a busy one can't crowd out a quiet one. The wait comes second so
-// that a producer that's canceled is never left holding a message.
-pub fn queue(producer: Producer, take message: Message, share: Size) {
+// Each producer has a share of the queue of its own, so that a busy one can't crowd out a quiet
+// one. With a ring's worth, any one of them can fill a batch by itself.
+fn has_room(producer: Producer) -> Bool {
+  claim last Outbox.queued_by(owner) returned count
+    and owner == producer
+    and last CurrentPeriod.policy returned in_force
+    and result == (count < in_force.slots)
+
+  Outbox.queued_by(producer) < CurrentPeriod.policy().slots
+}
+
+fn wait_for_room(producer: Producer) {
+  _ = wakeups.producer(producer).wait_until(() => has_room(producer))
+}
+
+// Queues a message, and returns once this producer has room for another. A cancel ends only the
+// waits, so that a producer is never left holding a message.
+pub fn queue(producer: Producer, take message: Message) {
   // The message is queued once, unchanged, and its wait starts now.
   claim Outbox.add.calls.size == 1
   claim before Outbox.add(owner, queued, queued_at) {
@@ -19,8 +33,9 @@ pub fn queue(producer: Producer, take message: Message, share: Size) {
       and queued_at == now
   }
 
+  wait_for_room(producer)  // The slots may have been lowered while the message was being read.
   Outbox.add(producer, message, Clock.monotonic())
-  _ = wakeups.producer(producer).wait_until(() => Outbox.queued_by(producer) < share)
+  wait_for_room(producer)
   _ = tasks.yield_now()
 }
 

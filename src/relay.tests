@@ -19,12 +19,12 @@ fn Deliveries.all(self) -> List<Message> { @messages }
 
 // The tests keep their own times, so that they needn't trust the queue's. Only the calls matter.
 port Timeline {
-  queued(at: MonotonicTime)
-  posted(at: MonotonicTime, size: Size)
+  queued(at: MonotonicTime, own_ahead: Int)
+  posted(at: MonotonicTime, size: Size, delivered: Size)
   received(at: MonotonicTime, count: Size)
   freed(at: MonotonicTime, count: Size)
   reported(report: Str)
-  changed(policy: Policy, posts_before: Size)
+  changed(policy: Policy, after: Progress)
 }
 
 // Notes the time of each post, and passes it on.
@@ -34,8 +34,20 @@ TimedRing is Ring {
   forward credit, free_slots, close, receive, grant, resize, is_finished
 
   fn post(self, take batch: List<Message>) {
-    Timeline.posted(Clock.monotonic(), batch.size)
+    Timeline.posted(Clock.monotonic(), batch.size, delivered: Delivered.all().size)
     Ring.post(batch)
+  }
+}
+
+// Notes the time at which each message is queued, and passes it on.
+type TimedQueue {}
+
+TimedQueue is Outbox {
+  forward queued_by, size, backlog, time_with, waits, take_oldest, wake_producers, close, is_closed
+
+  fn add(self, producer: Producer, take message: Message, now: MonotonicTime) {
+    Timeline.queued(Clock.monotonic(), own_ahead: Outbox.queued_by(producer))
+    Outbox.add(producer, message, now)
   }
 }
 
@@ -48,8 +60,7 @@ fn numbered(producer: Producer, number: Int) -> Message { [u8(producer), u8(numb
 fn produce(producer: Producer, pauses: [Duration]) {
   for number, pause in pauses {
     if pause > 0s { _ = tasks.sleep(pause) }
-    Timeline.queued(Clock.monotonic())
-    queue(producer, numbered(producer, number), share: slots)
+    queue(producer, numbered(producer, number))
   }
 }
 
@@ -61,7 +72,9 @@ fn relay(
   delivery_time: Duration,
   changes: [Change] = [],
 ) {
-  with Ring = TimedRing {}, CurrentPeriod = Period.first(policy, Clock.monotonic()) {
+  with Ring = TimedRing {},
+      Outbox = TimedQueue {},
+      CurrentPeriod = Period.first(policy, Clock.monotonic()) {
     tasks.cancel_when(
       () => run(
         () => tasks.each_index(pauses.size, producer => produce(producer, pauses[producer])),
@@ -146,8 +159,14 @@ fn milliseconds(micros: Int, count: Int = 1) -> Text {
 // This counts from the recorded calls, so that it doesn't rely on the ring's own accounts.
 fn is_within_credit() -> Bool {
   posted = Ring.post.calls.sum(call => call.args.batch.size)
-  granted = slots + Ring.grant.calls.sum(call => call.args.count)
-  posted <= granted and granted <= slots + Delivered.all().size
+  returned = Ring.grant.calls.sum(call => call.args.count)
+  var granted = slots + returned, size = slots
+  for call in Ring.resize.calls {
+    granted += max(call.args.slots - size, 0)
+    size = call.args.slots
+  }
+
+  posted <= granted and returned <= Delivered.all().size
 }
 
 // Expects that the consumer took each batch when it was posted, or else as soon as it was free.
@@ -256,56 +275,71 @@ test "the report's times are those that the test noted for itself" (
   }
 }
 
-type Change { after: Pause, threshold: FittingThreshold, max_wait: Pause }
+type SmallSlots = Size where 1 <= it <= 2 * slots
+type Change { after: Pause, threshold: SmallSlots, max_wait: Pause, slots: SmallSlots }
 type Changes = List<Change> where it.size <= 8
 
 // Plays an operator, who goes on until the changes run out or the task is canceled.
 fn make_changes(changes: [Change]) {
   for change in changes {
     if tasks.sleep(change.after.time) is not :woke { return }
-    policy = Policy { threshold: change.threshold, max_wait: change.max_wait.time, slots }
+    policy = Policy {
+      threshold: min(change.threshold, change.slots),
+      max_wait: change.max_wait.time,
+      slots: change.slots,
+    }
+
     if periods.change(policy) is some(report) {
       Timeline.reported(report)
-      Timeline.changed(policy, posts_before: Timeline.posted.calls.size)
+      Timeline.changed(policy, progress())
     }
   }
 }
 
-// Expects that these posts went by the policy, and that the report counts just them.
-fn expect_period(report: Str, policy: Policy, first_post: Size, end_post: Size) {
-  earlier = Timeline.posted.calls[..first_post].sum(call => call.args.size)
+// How many messages have been queued, and how many posts made.
+data Progress { queued: Size, posts: Size }
+
+fn progress() -> Progress {
+  Progress { queued: Timeline.queued.calls.size, posts: Timeline.posted.calls.size }
+}
+
+// Expects that this stretch went by the policy, and that the report counts just its posts.
+fn expect_period(report: Str, policy: Policy, start: Progress, end: Progress) {
+  for call in Timeline.queued.calls[start.queued..end.queued] {
+    expect call.args.own_ahead < policy.slots
+  }
+
+  earlier = Timeline.posted.calls[..start.posts].sum(call => call.args.size)
   var total = earlier
-  for call in Timeline.posted.calls[first_post..end_post] {
+  for call in Timeline.posted.calls[start.posts..end.posts] {
     waited = call.args.at - Timeline.queued.calls[total].args.at
     expect call.args.size >= policy.threshold or waited >= policy.max_wait
     total += call.args.size
+    expect total - call.args.delivered <= policy.slots
   }
 
-  own = Totals { messages: total - earlier, batches: end_post - first_post }
+  own = Totals { messages: total - earlier, batches: end.posts - start.posts }
   expect report.starts_with(if own.batches == 0 { "no batches" } else { "{own.text()}, " })
-  expect report.ends_with("whole run: {Totals { messages: total, batches: end_post }.text()}")
+  expect report.contains("\nslots: {policy.slots}\n")
+  expect report.ends_with("whole run: {Totals { messages: total, batches: end.posts }.text()}")
 }
 
 // Relays the messages while the settings change, and checks each period against its own.
 fn expect_every_period(pauses: [List<Duration>], delivery_time: Duration, changes: [Change]) {
-  var policy = Policy { threshold: 3, max_wait: 10ms, slots }, first_post = 0
+  var policy = Policy { threshold: 3, max_wait: 10ms, slots }, start = progress()
   always(is_within_credit, () => simulate(() => relay(policy, pauses, delivery_time, changes)))
   expect_fresh_credit_reads()
   expect Delivered.all() == Outbox.add.calls.map(call => call.args.message)
+  expect Delivered.all().size == pauses.sum(own => own.size)
 
   for at, call in Timeline.changed.calls {
-    expect_period(
-      Timeline.reported.calls[at].args.report,
-      policy,
-      first_post,
-      call.args.posts_before,
-    )
+    expect_period(Timeline.reported.calls[at].args.report, policy, start, call.args.after)
     policy = call.args.policy
-    first_post = call.args.posts_before
+    start = call.args.after
   }
 
   last_report = Timeline.reported.calls[Timeline.changed.calls.size].args.report
-  expect_period(last_report, policy, first_post, Timeline.posted.calls.size)
+  expect_period(last_report, policy, start, progress())
 }
 
 test "whenever the settings change, each batch is planned and counted by one period" (
@@ -319,11 +353,57 @@ test "whenever the settings change, each batch is planned and counted by one per
 test "the periods add up in whatever order the tasks run" {
   pauses: List<List<Duration>> = [List.filled(9, 0s), [1ms, 0s, 9ms, 10ms], [10ms, 40ms]]
   expect_every_period(pauses, delivery_time: 10ms, [
-    Change { after: :short, threshold: 4, max_wait: :long },
-    Change { after: :medium, threshold: 1, max_wait: :long },
-    Change { after: :no_pause, threshold: 4, max_wait: :short },
-    Change { after: :medium, threshold: 2, max_wait: :medium },
+    Change { after: :short, threshold: 4, max_wait: :long, slots },
+    Change { after: :medium, threshold: 1, max_wait: :long, slots },
+    Change { after: :no_pause, threshold: 4, max_wait: :short, slots },
+    Change { after: :medium, threshold: 2, max_wait: :medium, slots },
   ])
+}
+
+test "the ring and the shares follow the slots in whatever order the tasks run" {
+  pauses: List<List<Duration>> = [List.filled(20, 0s), [0s, 0s, 5ms, 10ms], List.filled(6, 0s)]
+  expect_every_period(pauses, delivery_time: 10ms, [
+    Change { after: :short, threshold: 1, max_wait: :long, slots: 1 },
+    Change { after: :medium, threshold: 8, max_wait: :short, slots: 8 },
+    Change { after: :no_pause, threshold: 2, max_wait: :short, slots: 2 },
+    Change { after: :medium, threshold: 2, max_wait: :medium, slots: 7 },
+  ])
+}
+
+test "when the slots are raised, each paused producer reads on, even if nothing is posted" {
+  sim.set_max_delay(0ms)
+  pauses = List.filled(producers, List.filled(20, 0s))
+  relay(Policy { threshold: 4, max_wait: 1s, slots }, pauses, delivery_time: 1h, [
+    Change { after: :short, threshold: 4, max_wait: :long, slots: 6 },
+    Change { after: :short, threshold: 1, max_wait: :long, slots: 6 },
+  ])
+
+  expect Timeline.changed.calls.map(call => call.args.after) == [
+    Progress { queued: slots + producers * slots, posts: 1 },
+    Progress { queued: slots + producers * 6, posts: 1 },
+  ]
+}
+
+// Plays a producer that has three messages queued behind a full ring, and is reading a fourth, when
+// the slots are lowered to two.
+fn relay_past_lowering() {
+  sim.set_max_delay(0ms)
+  pauses: List<List<Duration>> = [[0s, 0s, 0s, 0s, 1ms, 0s, 0s, 1s]]
+  relay(Policy { threshold: 4, max_wait: 1s, slots }, pauses, delivery_time: 1h, [
+    Change { after: :medium, threshold: 2, max_wait: :long, slots: 2 },
+  ])
+}
+
+test "a message that's read after the slots are lowered waits for room in the new share" {
+  relay_past_lowering()
+  expect Timeline.queued.calls[7].args.at == Timeline.posted.calls[1].args.at
+  expect Delivered.all() == List.filled_by(8, number => numbered(0, number))
+}
+
+test "a stop doesn't lose a message that's waiting for room" {
+  tasks.limit_waits(1m, relay_past_lowering)
+  expect Timeline.queued.calls[7].args.at - Timeline.queued.calls[0].args.at == 1m
+  expect Delivered.all() == List.filled_by(8, number => numbered(0, number))
 }
 
 test "a flood waits for a slow consumer, and doesn't crowd out a quiet producer" {
@@ -364,8 +444,9 @@ test "a failed delivery stops the producers and the sender" {
 
 test "a producer that never has to wait still gives the other tasks their turns" {
   flood = 100_000
+  _ = periods.change(Policy { threshold: 1, max_wait: 1s, slots: flood + 1 })
   _ = tasks.all(
-    () => for _ in 0..flood { queue(0, [], share: flood + 1) },
+    () => for _ in 0..flood { queue(0, []) },
     () => {
       _ = tasks.sleep(0s)
       expect Outbox.queued_by(0) < flood
