@@ -42,7 +42,7 @@ claim before Options.read_policy(used) {
   any cli.read<Options> returned options { identical(used, options) }
 }
 
-// Each period goes by a pair that one reading returned, and that the credit can reach.
+// Each period and the ring go by the three values that one reading returned.
 claim never uses CurrentPeriod.start_next except [periods.change]
 claim never uses Ring.resize except [periods.change]
 claim never uses periods.change except [reload]
@@ -53,17 +53,13 @@ claim before RingBuffer.new(slots) {
   last Options.read_policy returned read and slots == read.slots
 }
 
-claim before Period.first(policy, _) {
-  any cli.read<Options> returned options { policy.threshold <= options.slots }
-}
-
 // Reads lines from all inputs at once, and passes them to standard output in batches.
 data Options {
   inputs: List<cli.FileOrDash>,  // files or named pipes; - or none at all means standard input
   threshold: Threshold = 32,     // post once there are this many messages and this much credit
   max_wait: MaxWait = 100ms,     // post a smaller batch once a message has waited this long
-  slots: Slots = 256,            // how many messages the ring holds
-  settings: cli.File?,           // a file that outranks -t and -w, and is read again at SIGUSR2
+  slots: Slots = 256,            // how many messages the ring holds, and each input may have queued
+  settings: cli.File?,           // a file that outranks -t, -w and -s, and is read again at SIGUSR2
 }
   where threshold <= slots, "--threshold is above --slots, so the credit could never reach it",
     inputs.count(input => input.file() is none) <= 1, "only one input can be -"
@@ -78,20 +74,23 @@ Options is cli.Cli {
 
 // Returns the settings that the options give, as any settings file now overrides them.
 fn Options.read_policy(self) -> Policy {
-  claim if succeeds { result.threshold <= @slots }
+  claim if succeeds { result.threshold <= result.slots }
   claim if @settings is none {
-    succeeds and result.threshold == @threshold and result.max_wait == @max_wait
+    succeeds
+      and result.threshold == @threshold
+      and result.max_wait == @max_wait
+      and result.slots == @slots
   } else if succeeds {
     last settings_file.read returned read and result == read
   }
 
-  claim before settings_file.read(_, fallback, slots) {
-    fallback.threshold == @threshold and fallback.max_wait == @max_wait and slots == @slots
+  claim before settings_file.read(_, fallback) {
+    fallback.threshold == @threshold and fallback.max_wait == @max_wait and fallback.slots == @slots
   }
 
   given = Policy { threshold: @threshold, max_wait: @max_wait, slots: @slots }
   file = @settings else return given
-  settings_file.read(file.path(), fallback: given, @slots)
+  settings_file.read(file.path(), fallback: given)
 }
 
 // Queues each line of the input. Returns false if it couldn't be read, which doesn't stop the other

@@ -323,13 +323,37 @@ test "the settings file outranks the options, and leaves them what it omits" wit
   })
 }
 
-table BadStart | arguments: Str           | contents: Str                 | complaint: Str {
-  above_slots  | "-t 4 -s 8 -c tune.conf" | "max-wait 5ms\nthreshold 9\n" | "\"tune.conf\": line 2: "
+test "the file's slots outrank the option, for the ring and for the queue" with scenarios {
+  with_tool(() => {
+    write_file("tune.conf", "threshold 6\n\tslots  8 \n")
+    larger = run_command("-t 2 -s 4 -w 1h -c tune.conf", input: "1\n2\n3\n4\n5\n6\n")
+    expect larger.exit_code == 0 and larger.stdout == "1\n2\n3\n4\n5\n6\n"
+    expect larger.stderr.contains("whole run: 6 messages in 1 batch")
+
+    write_file("tune.conf", "slots 1\nthreshold 1\n")
+    smaller = run_command("-w 1h -c tune.conf", input: "a\nb\nc\n")
+    expect smaller.exit_code == 0 and smaller.stdout == "a\nb\nc\n"
+    expect smaller.stderr.contains("whole run: 3 messages in 3 batches")
+
+    write_file("tune.conf", "slots 64\nthreshold 8\n")
+    reported = run_command("-c tune.conf", input: "a\n")
+    expect reported.exit_code == 0 and reported.stdout == "a\n"
+    expect reported.stderr.contains("\nslots: 64\n")
+  })
+}
+
+table BadStart | arguments: Str           | contents: Str                          | complaint: Str {
+  above_slots  | "-t 4 -s 8 -c tune.conf" | "max-wait 5ms\nthreshold 9\n"          | "\"tune.conf\": line 2: "
   repeated     | "-c tune.conf"           | "threshold 8\n# again\nthreshold 8\nmax-wait 10\n" | "\"tune.conf\": line 3: "
-  other_name   | "-c tune.conf"           | "slots 64\nthreshold 8\n"     | "\"tune.conf\": line 1: "
-  missing      | "-c missing.conf a"      | ""                            | "\"missing.conf\": no such file"
-  folder       | "-c folder"              | ""                            | "\"folder\": it isn't a regular file"
-  bad_options  | "-s 8 -c tune.conf"      | "threshold 4\n"               | "--threshold is above --slots"
+  other_name   | "-c tune.conf"           | "credit 64\nthreshold 8\n"             | "\"tune.conf\": line 1: expected threshold VALUE, max-wait VALUE or slots VALUE"
+  few_slots    | "-c tune.conf"           | "# small\nslots 16\n"                  | "\"tune.conf\": line 2: slots is below --threshold"
+  above_own    | "-c tune.conf"           | "threshold 9\nmax-wait 5ms\nslots 8\n" | "\"tune.conf\": line 1: "
+  no_slots     | "-c tune.conf"           | "threshold 300\n\nslots 0\n"           | "\"tune.conf\": line 3: "
+  slots_twice  | "-c tune.conf"           | "slots 64\nslots 64\n"                 | "\"tune.conf\": line 2: "
+  high_option  | "-t 300 -c tune.conf"    | "slots 512\n"                          | "--threshold is above --slots"
+  missing      | "-c missing.conf a"      | ""                                     | "\"missing.conf\": no such file"
+  folder       | "-c folder"              | ""                                     | "\"folder\": it isn't a regular file"
+  bad_options  | "-s 8 -c tune.conf"      | "threshold 4\n"                        | "--threshold is above --slots"
 }
 
 test "a bad settings file is refused before any input is read" with scenarios {
@@ -434,13 +458,48 @@ test "a bad or unchanged file leaves the period as it was" with scenarios {
     _ = retune(process, "max-wait 1m")
     expect retune(process, "threshold 32\nmax-wait 60s") == "settings unchanged\n"
     expect retune(process, "max-wait 0s\nthreshold 257")
-      == "credit-ring: \"tune.conf\": line 2: threshold is above --slots, so the credit could never reach it\n"
+      == "credit-ring: \"tune.conf\": line 2: threshold is above the slots, so the credit could never reach it\n"
     expect process.stdout() == ""
 
     process.close_input()
     expect process.wait_for_exit(1m) == 0 and process.stdout() == "1\n2\n3\n"
     expect process.stderr()
       .contains("period 2: threshold 32, max-wait 60000.0 ms, lasted 58000.0 ms")
+  })
+}
+
+test "a change of the slots alone starts a period, and omitting them restores the option"
+    with scenarios {
+  with_tool(() => {
+    process = start_tunable("-w 1h -s 100")
+    expect retune(process, "slots 100") == "settings unchanged\n"
+    expect retune(process, "slots 1024").contains("\nslots: 100\n")
+    expect retune(process, "")
+      .contains("period 2: threshold 32, max-wait 3600000.0 ms, lasted 1.0 ms\nslots: 1024\n")
+
+    expect retune(process, "slots 32").contains("\nslots: 100\n")
+  })
+}
+
+test "a reading is checked by itself, and a bad one changes none of the three" with scenarios {
+  bad = each("threshold 300", "slots 8", "threshold 1\nslots 2\nmax-wait 0s\nnonsense")
+  with_tool(() => {
+    good = "threshold 4\nmax-wait 1m\nslots 512"
+    process = start_tunable("-w 1h")
+    _ = retune(process, good)
+    expect retune(process, bad).starts_with("credit-ring: \"tune.conf\": line ")
+    expect retune(process, good) == "settings unchanged\n" and process.stdout() == ""
+  })
+}
+
+test "fewer slots apply to what's queued, even after a stop signal" with scenarios {
+  with_tool(() => {
+    process = start_tunable("-w 1h")
+    process.signal(:term)
+    expect process.wait_for_exit(1m) is none
+    _ = retune(process, "slots 1\nthreshold 1")
+    expect process.exit_code() == 143 and process.stdout() == "1\n2\n3\n"
+    expect process.stderr().ends_with("whole run: 3 messages in 3 batches\n")
   })
 }
 
