@@ -60,7 +60,7 @@ seq 20000 > lines
 pid=$!
 exec 3> live
 for threshold in $(seq 100); do
-  echo "threshold $threshold" > new
+  { echo "threshold $threshold"; echo "slots $((threshold + threshold % 3 * 500))"; } > new
   mv new tune.conf
   kill -USR2 $pid
   cat lines >&3
