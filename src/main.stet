@@ -53,6 +53,10 @@ claim before RingBuffer.new(slots) {
   last Options.read_policy returned read and slots == read.slots
 }
 
+// The credit can reach each period's threshold.
+claim before Period.first(policy, _) { policy.threshold <= policy.slots }
+claim before CurrentPeriod.start_next(policy, _) { policy.threshold <= policy.slots }
+
 // Reads lines from all inputs at once, and passes them to standard output in batches.
 data Options {
   inputs: List<cli.FileOrDash>,  // files or named pipes; - or none at all means standard input

@@ -20,15 +20,11 @@ pub type Period {
 }
   claim @tally.threshold == @policy.threshold
 
-  // The credit can always reach the threshold.
-  claim @policy.threshold <= @policy.slots
-
 spec fn Period.is_empty(self) -> Bool {
   @tally.is_empty() and @waits == Waits {} and @held == 0s and @held_counted_at == @began_at
 }
 
 pub fn Period.first(policy: Policy, now: MonotonicTime) -> Period {
-  proved require policy.threshold <= policy.slots
   claim result.policy == policy and result.is_empty() and result.began_at == now
   claim result.number == 1 and result.earlier == Totals {}
 
@@ -77,7 +73,6 @@ fn Period.whole_run(self) -> Totals {
 
 // Replaces this period with one that starts from zero.
 pub fn Period.start_next(edit self, policy: Policy, now: MonotonicTime) {
-  proved require policy.threshold <= policy.slots
   claim @policy == policy and @is_empty() and @began_at == now and @number == old @number + 1
 
   // What the ended period counted stays in the whole run, once.
@@ -133,8 +128,6 @@ pub fn report() -> Text { report_at(Clock.monotonic()) }
 // Puts these settings in force, and returns the last report of the period that this ends. Returns
 // none if they're in force already.
 pub fn change(policy: Policy) -> Text? {
-  proved require policy.threshold <= policy.slots
-
   // A period ends just when the settings differ, and its report goes up to the next one's start.
   claim any CurrentPeriod.policy returned in_force { (result is none) == (policy == in_force) }
   claim CurrentPeriod.start_next.calls.size == if result is none { 0 } else { 1 }

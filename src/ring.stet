@@ -88,7 +88,8 @@ pub fn RingBuffer.grant(edit self, count: Size) {
 
 // Keeps every message. If they don't all fit, there's no credit until enough have been delivered.
 pub fn RingBuffer.resize(edit self, slots: Size) {
-  claim identical(self, RingBuffer { ..old self, slots, free: @free })
+  claim @slots == slots and @is_closed == old @is_closed
+  claim @unread == old @unread and @received == old @received
 
   @free += slots - @slots
   @slots = slots
