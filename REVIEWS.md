@@ -33,3 +33,44 @@ Also, a file that's cut short during a run is reported as `"big": it's busy`, wh
 - **Stalls and failures:** pipes, terminals and Unix sockets as a stalled output or standard error, and TCP as a stalled output. Closed and full ones, and an input that's reset in mid-line.
 - **Signals:** 60 stops in mid-flood, accounting for every byte taken from the pipe. Storms of SIGUSR1 up to the exit, and `nohup`.
 - **Inputs:** odd bytes and names, /proc files, a file replaced in use, and the command piped into itself. A 1 GB line, 8,000 files and 10,000 idle pipes each took under 2 seconds.
+
+## 2027-01-07, again, at 212c58e
+I looked where the review above didn't, in the same code. There are four more bugs, each of which needs an uncommon setup. The first two lose messages and make one up, with no warning.
+
+### Bugs
+**1. A file on standard input that's been partly read gets neither of the rules for files.**
+- Input: `seq 1000000 > f`, and then `{ read -r header; credit-ring; } < f | { sleep 1; cat; }`. After half a second, empty the file with `: > f`, as a log rotation would.
+- Right answer: whole lines, an error and exit code 1, which is what it gives without the `read`. NOTES.md makes it an error if a read finds the file shorter, and a partly read line is then dropped.
+- What it did: ended with the messages `16187` and `16`, which is the start of `16188`. It gave no error, and exited with 0.
+- It also reads past the file's first size, though NOTES.md says "A file is read up to the size that it had when it was opened". With a 589 KB file, `{ read -r header; credit-ring; } < f | cat >> f` wrote until my limit of 200 MB stopped it. Without the `read`, it adds one copy and ends.
+- Both rules are missed too if the file is open for writing as well, as after `<> f`.
+
+**2. If standard input is a socket that carries packets, one of more than 4,096 bytes can be cut off.**
+- Input: give it a loopback UDP socket or a Unix SOCK_SEQPACKET socket as standard input. Send the 500 lines `temp=1000` to `temp=1499` as one packet of 5,000 bytes, and then `load=7` and a line feed as another.
+- Right answer: those 501 lines, as `cat` gives from the same socket, or else an error. README.md allows standard input, and says that every line of every input comes out exactly once.
+- What it did: gave 409 lines and then the made-up message `temp=1load=7`. The other 90 were lost. It gave no warning, and exited with 0 when the Unix socket was closed.
+- Packets of 4,096 bytes or fewer all came through.
+
+**3. With `2> /dev/tty`, a report lands inside a message.**
+- Input: in a terminal, run `credit-ring wide 2> /dev/tty`, where `wide` has 3,000 lines of 999 bytes. Send SIGUSR1 every so often while the terminal is behind.
+- Right answer: whole messages. NOTES.md says that if standard error "leads to the same place as the output", a report "comes between messages".
+- What it did: showed 24 lines that were parts of messages. Without the redirection, it showed none.
+
+**4. An unreadable name for standard input keeps `-` from being read.**
+- Input: `credit-ring /dev/stdin -`, with a Unix socket as standard input that holds the line `a`.
+- Right answer: the message `a`, as `credit-ring - /dev/stdin` gives. NOTES.md says that when an input can't be read, "the others go on".
+- What it did: reported that `/dev/stdin` can't be used, passed on nothing, and exited with 1.
+
+### For the owner to decide
+- **Should the tuning table say to raise the slots when several inputs flood a small ring?** With three files, `-t 1 -s 1` and /dev/null as the output, 1.4 of 2.2 seconds were held for credit. For that, the table says "Speed up the reader, since no setting can", but `-s 256` was ten times as fast. README.md warns only of "some time held". At the default slots, it stayed under half.
+- **Should a descriptor be kept free for the settings file?** With 70 named pipes and a limit of 64 open files, a SIGUSR2 gave "too many files are open" for a good file. So the run that's at its limit can't be tuned.
+- **Should a line have a greatest length?** A log with a 3 GB hole at its start, as one gets if it's emptied under a writer that doesn't append, is one message, and took 6 GB of memory. Another input and a stop signal weren't held up while it was being read.
+
+### What I tried that worked
+- **The report:** three periods behind a stalled reader, with the slots lowered and then raised. The counts were as worked out by hand, and so were the waits and the time held, to within 2 ms.
+- **Memory:** it stayed under 3 MB through 600,000 single writes at each of three waits, and through 40,000 readings of the settings, which leaked no descriptor.
+- **Mixed inputs:** 300 random runs of files and pipes, with 1 to 9 slots, lines of up to 64 KB and writes split anywhere. Every line came out once and in order.
+- **Sizes:** one batch of 4.3 GB, five million short lines after one of 300 MB, 500 flooding files, and waits from 1 microsecond to 292 years.
+- **Other inputs:** /sys files, here-strings, `<(…)`, non-blocking pipes, a named pipe whose writer had already gone, 80 terminals at once, a hangup, Ctrl-D, and one socket as all three streams.
+- **Long pauses:** TCP and named pipes that were idle in mid-line for 130 seconds, a drain that stalled as long, SIGSTOP, and a terminal that was paused for 70 seconds as standard error.
+- **Standard error and failures:** 3,000 errors at once behind a stall, a reader that restarts, an output that reaches its size limit, and signals that were blocked at the start.
