@@ -14,13 +14,14 @@
 8. Memory doesn't grow with messages or periods.
 9. Each period goes by the three values of one reading, and its threshold is never above its slots.
 10. A bad settings file changes none of the three.
+11. No line is cut short, joined to another or lost because of how standard input is connected, unless an error says so.
 
 ## Other rules that a user would notice
 - The consumer is a task of the same command, which writes each message to standard output. Each input is a producer, and each line is a message.
 - The last partial batch waits for its timed flush like any other, even after a stop signal. So a run can end up to max-wait after its inputs do, and a supervisor that kills it sooner loses that batch.
 - An overdue message still needs credit. It goes out with the first that's granted, however little.
 - A last line without a line feed is a message, and gets one, even if its writer hadn't finished it.
-- A file that's rewritten during a run is an error only if a read finds it shorter. If it has grown again by then, old and new bytes are joined with no warning.
+- A file that's rewritten during a run is an error only if a read finds it shorter, and the error says so. If it has grown again by then, old and new bytes are joined with no warning.
 - A named pipe's input ends when its last writer closes it, as with `cat`, and a later writer blocks.
 - A batch is as large as the queue and the credit allow, so it may be well above the threshold.
 - A producer stops reading while it has its share queued, which is as many messages as the slots in force. A message's wait starts when it's queued, and not while it's still in a pipe.
@@ -34,6 +35,7 @@
 - A pipe or a device is read once, however many of its names are given. A file is read once for each.
 - An input that's also the output's file or pipe is refused before anything is read. If it's an empty file, as in `*.log > merged.log`, it's just skipped.
 - A file is read up to the size that it had when it was opened. To follow one, pipe in `tail -f`.
+- A file on standard input is read from where it stands. The rules for files hold for it even if it's been partly read, or is open for writing too.
 - If the output fails, the run ends at once, and what's queued or in the ring is lost. The report counts what was posted to the ring.
 - The report counts from the start of the current period, apart from "queued now" and "whole run". A flush is "short of credit" if the credit was below the threshold, even if the messages were too.
 - The report's times are rounded to the nearest tenth of a millisecond, and a tie goes up.

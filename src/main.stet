@@ -3,13 +3,13 @@
 import cli
 import io
 import sockets
-import system
 import tasks
 import ./batches { MaxWait, Policy, Slots, Threshold }
 import ./notices { Notices }
 import ./outbox { MessageQueue, Outbox, Producer }
 import ./periods { CurrentPeriod, Period }
-import ./plumbing
+import ./plumbing { Input }
+import ./reading { Lines }
 import ./relay
 import ./ring { Message, Ring, RingBuffer }
 import ./sender
@@ -99,39 +99,37 @@ fn Options.read_policy(self) -> Policy {
 
 // Queues each line of the input. Returns false if it couldn't be read, which doesn't stop the other
 // producers.
-fn produce(producer: Producer, input: Path?, notices: Notices) -> Bool {
+fn produce(producer: Producer, input: Input, notices: Notices) -> Bool {
   // Each line that's read is queued once and unchanged, before the next is read.
   claim before relay.queue(owner, message) {
-    owner == producer and last io.Reader.read_until returned some(line) and message == line
+    owner == producer and last Lines.next returned some(line) and message == line
   }
 
   claim before relay.queue {
-    after relay.queue returned _ { io.Reader.read_until called }
+    after relay.queue returned _ { Lines.next called }
   }
 
-  claim before io.Reader.read_until(_, delimiter, max_bytes) {
-    delimiter == '\n'
-      and max_bytes == system.no_limit
-      and after io.Reader.read_until returned some(_) { relay.queue called }
+  claim before Lines.next {
+    after Lines.next returned some(_) { relay.queue called }
   }
 
-  claim after io.Reader.read_until returned some(_) { relay.queue called }
+  claim after Lines.next returned some(_) { relay.queue called }
 
   // It gives up on its input only if opening or reading that failed.
-  claim before io.reader_or_stdin(path) { identical(path, input) }
-  claim result or io.reader_or_stdin failed _ or io.Reader.read_until failed _
+  claim before reading.open(opened) { identical(opened, input) }
+  claim result or reading.open failed _ or Lines.next failed _
 
   // Only a cancel excuses an input that wasn't read to its end.
   claim result
-    == (last io.Reader.read_until returned none
-      or io.Reader.read_until failed io.Error { reason: :canceled, .. }
-      or io.reader_or_stdin failed io.Error { reason: :canceled, .. })
+    == (last Lines.next returned none
+      or Lines.next failed io.Error { reason: :canceled, .. }
+      or reading.open failed io.Error { reason: :canceled, .. })
 
   {
-    var reader = io.reader_or_stdin(input)
-    while reader.read_until('\n') is some(line) { relay.queue(producer, line) }
+    var reader = reading.open(input)
+    while reader.next() is some(line) { relay.queue(producer, line) }
   } catch e {
-    if e.reason is :canceled { return true }
+    if e is io.Error { reason: :canceled, .. } { return true }
     notices.print("credit-ring: {e}")
     return false
   }
@@ -154,7 +152,7 @@ fn write_lines(messages: [Message]) {
 }
 
 // Relays every input to its end, and returns the exit code.
-fn relay_inputs(inputs: [Path?], notices: Notices) -> u8 {
+fn relay_inputs(inputs: [Input], notices: Notices) -> u8 {
   // Each input has a producer, and so a share of the queue, of its own.
   claim before produce(producer, input, _) {
     producer < inputs.size and identical(input, inputs[producer])

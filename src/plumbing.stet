@@ -12,21 +12,29 @@ fn look_up(path: Path) -> io.Stat? {
   io.stat(path) catch _ { none }
 }
 
+// An input, and what it led to at the start. Standard input has no path.
+pub data Input { path: Path?, stat: io.Stat? }
+
+fn Input.at(path: Path?) -> Input { Input { path, stat: look_up(path else "/dev/stdin") } }
+
+pub fn Input.has_changed(self) -> Bool { Input.at(@path).stat != @stat }
+
 // What one reader takes from a stream, no other gets.
 fn is_stream(stat: io.Stat) -> Bool { stat.kind is :pipe | :socket | :char_device }
 
 // Returns the inputs that need a producer, where none stands for standard input. A stream gets only
 // one, since two would each read parts of its lines. Fails if messages would be read back in.
-pub fn inputs_to_read(named: [Path?]) -> List<Path?> {
+pub fn inputs_to_read(named: [Path?]) -> List<Input> {
   output = look_up("/dev/stdout")
-  var inputs = List<Path?>(), streams = Set<(Int, Int)>()
-  for input in named {
-    if look_up(input else "/dev/stdin") is some(stat) {
+  var inputs = List<Input>(), streams = Set<(Int, Int)>()
+  for path in named {
+    input = Input.at(path)
+    if input.stat is some(stat) {
       // A terminal or a socket can be both, since it doesn't read back what's written to it.
       if stat.kind is :file | :pipe and output is some(written) and stat.is_same_file(written) {
         // The shell has just emptied it, as in `*.log > merged.log`.
         if stat.kind is :file and stat.size == 0 { continue }
-        fail InputIsOutput { name: input?.display() else "-" }
+        fail InputIsOutput { name: path?.display() else "-" }
       }
 
       if is_stream(stat) and not streams.add((stat.device, stat.inode)) { continue }

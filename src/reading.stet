@@ -1,0 +1,138 @@
+// Reads an input line by line. An `io.Reader` does that for most inputs, but it would take a file
+// on standard input that's partly read or writable for a pipe, and miss any change of its size.
+import io
+import system
+import ./plumbing { Input }
+import ./ring { Message }
+
+table Fault | message: LogLine {
+  shorter   | "the file got shorter while it was being read"
+  no_offset | "the system doesn't say how much of the file has been read"
+}
+
+pub type BadInput { name: Text, fault: Fault }
+
+pub BadInput is Shown {
+  fn text(self) -> LogLine { "{@name}: {@fault.message}" }
+}
+
+const stdin_name = "standard input"
+
+fn bad_stdin(fault: Fault) -> BadInput { BadInput { name: stdin_name, fault } }
+
+// Returns how many bytes were read, which is 0 at the end of the input.
+fn read_stdin(edit buffer: [u8]) -> Size {
+  match Stdin.read_into(edit buffer) {
+    :ok(count) => count
+    :closed => 0
+    :failed(reason) => fail io.Error { path: stdin_name, reason }
+    :canceled => fail io.Error { path: stdin_name, reason: :canceled }
+    :timed_out => fail io.Error { path: stdin_name, reason: :busy }
+    :malformed => fail io.Error { path: stdin_name, reason: :other }
+  }
+}
+
+// Returns where the next read of standard input will start. No port tells that.
+fn stdin_offset() -> Int {
+  for line in io.read_text("/proc/self/fdinfo/0").lines() {
+    if line.strip_prefix("pos:")?.trim().to_int() is some(offset) { return offset }
+  }
+
+  fail bad_stdin(:no_offset)
+}
+
+// The file on standard input, from where it stood at the start to where it ended then.
+type RestOfFile { opened: io.Stat, offset: Int }
+
+fn RestOfFile.read(edit self, edit buffer: [u8]) -> Size {
+  // A file in /proc has a size of 0 whatever it holds. An empty one that has grown doesn't.
+  if @opened.size == 0 {
+    count = read_stdin(edit buffer)
+    return if io.stat("/dev/stdin")?.size == 0 { count } else { 0 }
+  }
+
+  if @offset >= @opened.size { return 0 }
+  wanted = min(@opened.size - @offset, buffer.size)
+  count = read_stdin(edit buffer[..wanted])
+
+  // A file in /sys ends before its size without having changed.
+  if count == 0 and io.stat("/dev/stdin") != @opened { fail bad_stdin(:shorter) }
+  @offset += count
+  count
+}
+
+// Puts lines together from bytes that may be split anywhere.
+type Splitter { whole: Deque<Message> = Deque(), unfinished: Message = [] }
+
+fn Splitter.add(edit self, bytes: [u8]) {
+  var rest = bytes
+  while rest.cut('\n') is (line, some(after)) {
+    @unfinished.extend(line)
+    @whole.push_back(replace(edit @unfinished, []))
+    rest = after
+  }
+
+  @unfinished.extend(rest)
+}
+
+type CheckedStdin {
+  source: RestOfFile,
+  buffer: List<u8>,
+  lines: Splitter = Splitter {},
+  has_ended: Bool = false,
+}
+
+fn CheckedStdin.next(edit self) -> Message? {
+  while @lines.whole.is_empty() and not @has_ended {
+    count = @source.read(edit @buffer)
+    @lines.add(@buffer[..count])
+    @has_ended = count == 0
+
+    // A last line needs no line feed.
+    if @has_ended and not @lines.unfinished.is_empty() { @lines.add("\n") }
+  }
+
+  @lines.whole.pop_front()
+}
+
+pub type Lines = buffered(io.Reader, Input) | checked(CheckedStdin)
+
+pub fn open(input: Input) -> Lines {
+  claim before io.reader_or_stdin(path) { identical(path, input.path) }
+
+  reader = io.reader_or_stdin(input.path)
+  if input.path is none
+      and reader.size() is none
+      and input.stat is some(opened)
+      and opened.kind is :file {
+    source = RestOfFile { opened, offset: stdin_offset() }
+    return :checked(CheckedStdin { source, buffer: List.filled(65_536, 0) })
+  }
+
+  :buffered(reader, input)
+}
+
+// Returns the next line without its line feed, or none at the end. A failure drops an unfinished
+// line.
+pub fn Lines.next(edit self) -> Message? {
+  // It passes on just what one read of a line gave.
+  claim io.Reader.read_until.calls.size + CheckedStdin.next.calls.size == 1
+  claim every io.Reader.read_until returned line { succeeds and result == line }
+  claim every CheckedStdin.next returned line { succeeds and result == line }
+  claim fails == (io.Reader.read_until failed _ or CheckedStdin.next failed _)
+  claim before io.Reader.read_until(_, delimiter, max_bytes) {
+    delimiter == '\n' and max_bytes == system.no_limit
+  }
+
+  match edit self {
+    :checked(stdin) => stdin.next()
+    :buffered(reader, input) => reader.read_until('\n') catch e {
+      // A Reader also calls a file busy if a read of it times out.
+      if e.reason is :busy and input.has_changed() {
+        fail BadInput { name: e.path, fault: :shorter }
+      }
+
+      fail e
+    }
+  }
+}
