@@ -1,6 +1,7 @@
 # Notes
 
 ## Open questions
+- **Should an empty packet on standard input be skipped?** It used to end the input silently, as it does for `cat`. The ticket rules out a silent loss, so it's now an error. Skipping it would keep a stray one from ending a run, but a sender could then never end a UDP input.
 - **What should happen if the slots are lowered below what the ring holds?** The ticket only describes a rise. Here the change is accepted and no message is dropped, so the ring stays above its new size until the consumer catches up, and nothing is posted meanwhile. Refusing such a file would keep the ring within its size, but whether a file is good would then depend on the moment.
 
 ## Rules that must always hold
@@ -36,6 +37,7 @@
 - An input that's also the output's file or pipe is refused before anything is read. If it's an empty file, as in `*.log > merged.log`, it's just skipped.
 - A file is read up to the size that it had when it was opened. To follow one, pipe in `tail -f`.
 - A file on standard input is read from where it stands. The rules for files hold for it even if it's been partly read, or is open for writing too.
+- Packets on standard input are joined in order, so a line may span several. A packet's end doesn't end a line.
 - If the output fails, the run ends at once, and what's queued or in the ring is lost. The report counts what was posted to the ring.
 - The report counts from the start of the current period, apart from "queued now" and "whole run". A flush is "short of credit" if the credit was below the threshold, even if the messages were too.
 - The report's times are rounded to the nearest tenth of a millisecond, and a tie goes up.

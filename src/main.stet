@@ -34,7 +34,7 @@ claim before write_lines inside relay.hand_over { true }  // Only a delivery may
 
 // After the options, only notices go to standard error. This covers `Stderr` as well as the log.
 claim never uses Log except [Notices.print, cli.read, cli.report]
-claim never uses Exec except [Notices.new]
+claim never uses Exec except [Notices.new, reading.has_packets]
 claim never uses Net except [Notices.print]
 
 // The settings are read by the options that were given.

@@ -1,13 +1,19 @@
-// Reads an input line by line. An `io.Reader` does that for most inputs, but it would take a file
-// on standard input that's partly read or writable for a pipe, and miss any change of its size.
+// Reads an input line by line. An `io.Reader` does that for most inputs, but not for two kinds of
+// standard input. It would miss a change in the size of a file that's partly read or writable, and
+// its small reads would cut packets short.
+import exec
 import io
 import system
+import tasks
 import ./plumbing { Input }
 import ./ring { Message }
 
-table Fault | message: LogLine {
-  shorter   | "the file got shorter while it was being read"
-  no_offset | "the system doesn't say how much of the file has been read"
+table Fault       | message: LogLine {
+  shorter         | "the file got shorter while it was being read"
+  no_offset       | "the system doesn't say how much of the file has been read"
+  large_packet    | "a packet of 1 MiB or more can't be read whole"
+  empty_packet    | "an empty packet ended it"
+  dropped_packets | "the system dropped packets, so lines were lost or joined"
 }
 
 pub type BadInput { name: Text, fault: Fault }
@@ -61,6 +67,60 @@ fn RestOfFile.read(edit self, edit buffer: [u8]) -> Size {
   count
 }
 
+// This is the most that one read can give. A read discards the part of a packet that doesn't fit.
+const packet_buffer_size = 1 << 20
+
+// A socket that gives one packet at each read.
+type Packets { inode: Int, dropped_before: Int }
+
+// Takes standard input to be a socket. Only one that carries a stream of bytes can be a connection.
+pub fn has_packets() -> Bool {
+  claim before Exec.standard_stream(stream) { stream == :input }
+
+  Exec.standard_stream(:input) is :failed(:invalid)
+}
+
+// Returns how many packets a UDP socket has had no room for, or 0 if it's another kind.
+fn dropped_by(inode: Int) -> Int {
+  tables: List<Path> = ["/proc/self/net/udp", "/proc/self/net/udp6"]
+  for path in tables {
+    rows = io.read_text(path) catch io.Error { reason: :missing, .. } { continue }
+    for row in rows.lines() {
+      columns = row.words().list()
+      if columns.get(9)?.to_int() == inode and columns.get(12)?.to_int() is some(count) {
+        return count
+      }
+    }
+  }
+
+  0
+}
+
+// A read gives nothing both at the end and for an empty packet, but the end repeats at once and for
+// ever. This many is far more than the usual buffer holds.
+fn is_real_end(edit buffer: [u8]) -> Bool {
+  for _ in 0..10_000 {
+    if tasks.uncanceled(1s, () => Stdin.read_into(edit buffer)) is not :closed { return false }
+  }
+
+  true
+}
+
+fn Packets.read(self, edit buffer: [u8]) -> Size {
+  count = read_stdin(edit buffer) catch e {
+    // A UDP socket has no end but this. It would be too slow to look after each packet.
+    if tasks.uncanceled(forever, () => dropped_by(@inode)) > @dropped_before {
+      fail bad_stdin(:dropped_packets)
+    }
+
+    fail e
+  }
+
+  if count == buffer.size { fail bad_stdin(:large_packet) }
+  if count == 0 and not is_real_end(edit buffer) { fail bad_stdin(:empty_packet) }
+  count
+}
+
 // Puts lines together from bytes that may be split anywhere.
 type Splitter { whole: Deque<Message> = Deque(), unfinished: Message = [] }
 
@@ -75,8 +135,10 @@ fn Splitter.add(edit self, bytes: [u8]) {
   @unfinished.extend(rest)
 }
 
+type Source = file(RestOfFile) | packets(Packets)
+
 type CheckedStdin {
-  source: RestOfFile,
+  source: Source,
   buffer: List<u8>,
   lines: Splitter = Splitter {},
   has_ended: Bool = false,
@@ -84,7 +146,11 @@ type CheckedStdin {
 
 fn CheckedStdin.next(edit self) -> Message? {
   while @lines.whole.is_empty() and not @has_ended {
-    count = @source.read(edit @buffer)
+    count = match edit @source {
+      :file(file) => file.read(edit @buffer)
+      :packets(packets) => packets.read(edit @buffer)
+    }
+
     @lines.add(@buffer[..count])
     @has_ended = count == 0
 
@@ -101,12 +167,17 @@ pub fn open(input: Input) -> Lines {
   claim before io.reader_or_stdin(path) { identical(path, input.path) }
 
   reader = io.reader_or_stdin(input.path)
-  if input.path is none
-      and reader.size() is none
-      and input.stat is some(opened)
-      and opened.kind is :file {
-    source = RestOfFile { opened, offset: stdin_offset() }
-    return :checked(CheckedStdin { source, buffer: List.filled(65_536, 0) })
+  if input.path is none and input.stat is some(opened) {
+    if opened.kind is :file and reader.size() is none {
+      source = Source.file(RestOfFile { opened, offset: stdin_offset() })
+      return :checked(CheckedStdin { source, buffer: List.filled(65_536, 0) })
+    }
+
+    if opened.kind is :socket and has_packets() {
+      source =
+        Source.packets(Packets { inode: opened.inode, dropped_before: dropped_by(opened.inode) })
+      return :checked(CheckedStdin { source, buffer: List.filled(packet_buffer_size, 0) })
+    }
   }
 
   :buffered(reader, input)
