@@ -62,3 +62,12 @@ cmp lines merged
 
 # Nor does a device, such as a terminal, read back what's written to it.
 "$PROGRAM" lines - < /dev/null > /dev/null 2> err
+
+# Nor is the report of an earlier run passed on.
+mkdir logs
+echo a > logs/a.log
+"$PROGRAM" logs/*.log > out 2>> logs/err.log
+code=0
+"$PROGRAM" logs/*.log > out 2>> logs/err.log || code=$?
+[ $code = 2 ] && [ ! -s out ] || { echo "a report came out as: $(tail -n 1 out)"; exit 1; }
+[ "$(tail -n 1 logs/err.log)" = 'credit-ring: the input "logs/err.log" is also standard error' ]
