@@ -16,6 +16,7 @@
 9. Each period goes by the three values of one reading, and its threshold is never above its slots.
 10. A bad settings file changes none of the three.
 11. No line is cut short, joined to another or lost because of how standard input is connected, unless an error says so.
+12. The command never reads its own output or reports back in as messages from the file or pipe that it writes them to.
 
 ## Other rules that a user would notice
 - The consumer is a task of the same command, which writes each message to standard output. Each input is a producer, and each line is a message.
@@ -34,7 +35,7 @@
 - At a stop signal or a read error, a line that has only partly been read isn't a message, and is dropped.
 - An input that can't be read is reported at once, and the others go on. All inputs are opened at the start, so that includes any beyond the system's limit on open files.
 - A pipe or a device is read once, however many of its names are given. A file is read once for each.
-- An input that's also the output's file or pipe is refused before anything is read. If it's an empty file, as in `*.log > merged.log`, it's just skipped.
+- An input that's also the file or pipe of the output or of standard error is refused before anything is read. If it's an empty file, as in `*.log > merged.log`, it's just skipped. A terminal or a socket may be both.
 - A file is read up to the size that it had when it was opened. To follow one, pipe in `tail -f`.
 - A file on standard input is read from where it stands. The rules for files hold for it even if it's been partly read, or is open for writing too.
 - Packets on standard input are joined in order, so a line may span several. A packet's end doesn't end a line.

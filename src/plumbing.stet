@@ -1,10 +1,16 @@
 // Finds out which names lead to one pipe or file, however they're spelled.
 import io
 
-pub type InputIsOutput { name: Text }
+// The streams that the command writes to.
+table Written | role: LogLine {
+  output      | "the output"
+  errors      | "standard error"
+}
+
+pub type InputIsOutput { name: Text, stream: Written }
 
 pub InputIsOutput is Shown {
-  fn text(self) -> LogLine { "the input {@name} is also the output" }
+  fn text(self) -> LogLine { "the input {@name} is also {@stream.role}" }
 }
 
 // Returns none if it can't tell. If that's an input, its producer reports why.
@@ -22,19 +28,26 @@ pub fn Input.has_changed(self) -> Bool { Input.at(@path).stat != @stat }
 // What one reader takes from a stream, no other gets.
 fn is_stream(stat: io.Stat) -> Bool { stat.kind is :pipe | :socket | :char_device }
 
+// A terminal or a socket can be both read and written, since it doesn't give back what it's given.
+fn reads_back(input: io.Stat, written: io.Stat?) -> Bool {
+  input.kind is :file | :pipe and written is some(stat) and input.is_same_file(stat)
+}
+
 // Returns the inputs that need a producer, where none stands for standard input. A stream gets only
-// one, since two would each read parts of its lines. Fails if messages would be read back in.
+// one, since two would each read parts of its lines. Fails if messages or reports would be read
+// back in.
 pub fn inputs_to_read(named: [Path?]) -> List<Input> {
   output = look_up("/dev/stdout")
+  errors = look_up("/dev/stderr")
   var inputs = List<Input>(), streams = Set<(Int, Int)>()
   for path in named {
     input = Input.at(path)
     if input.stat is some(stat) {
-      // A terminal or a socket can be both, since it doesn't read back what's written to it.
-      if stat.kind is :file | :pipe and output is some(written) and stat.is_same_file(written) {
+      if reads_back(stat, output) or reads_back(stat, errors) {
         // The shell has just emptied it, as in `*.log > merged.log`.
         if stat.kind is :file and stat.size == 0 { continue }
-        fail InputIsOutput { name: path?.display() else "-" }
+        stream = if reads_back(stat, output) { Written.output } else { :errors }
+        fail InputIsOutput { name: path?.display() else "-", stream }
       }
 
       if is_stream(stat) and not streams.add((stat.device, stat.inode)) { continue }

@@ -70,4 +70,4 @@ echo a > logs/a.log
 code=0
 "$PROGRAM" logs/*.log > out 2>> logs/err.log || code=$?
 [ $code = 2 ] && [ ! -s out ] || { echo "a report came out as: $(tail -n 1 out)"; exit 1; }
-[ "$(tail -n 1 logs/err.log)" = 'credit-ring: the input "logs/err.log" is also standard error' ]
+[ "$(tail -n 1 logs/err.log)" = 'credit-ring: the input logs/err.log is also standard error' ]
