@@ -37,6 +37,9 @@ claim never uses Log except [Notices.print, cli.read, cli.report]
 claim never uses Exec except [Notices.new, reading.has_packets]
 claim never uses Net except [Notices.print]
 
+// Reports wait to be printed only while the stop signals are caught, so that those can't lose one.
+claim before unprinted.with_printer inside sockets.until_signal { true }
+
 // The settings are read by the options that were given.
 claim before Options.read_policy(used) {
   any cli.read<Options> returned options { identical(used, options) }
