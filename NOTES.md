@@ -17,6 +17,7 @@
 10. A bad settings file changes none of the three.
 11. No line is cut short, joined to another or lost because of how standard input is connected, unless an error says so.
 12. The command never reads its own output or reports back in as messages from the file or pipe that it writes them to.
+13. While standard error stays open, every period's report reaches it whole and once, unless the command is killed, or a Ctrl-C ends it 200 ms or more after a stop signal.
 
 ## Other rules that a user would notice
 - The consumer is a task of the same command, which writes each message to standard output. Each input is a producer, and each line is a message.
@@ -47,7 +48,7 @@
 - The settings file is opened by its name at each reading, so it may be replaced, or be a link to a regular file.
 - Settings are compared by value, so going from `1s` to `1000ms` changes nothing.
 - If standard error leads to the same place as the output, as after `2>&1`, a report or an error comes between messages, and so waits while the consumer is stalled.
-- Otherwise messages keep flowing while nobody reads standard error, but the command doesn't end until its report has been written.
+- Otherwise messages keep flowing while nobody reads standard error, but the command doesn't end until its report has been written. A first stop signal in that wait only decides how it then ends.
 - What the signals print comes in the order that they were handled. A SIGUSR1 report that's still waiting to be printed is replaced if the next signal asks for another.
 - Once 1,000 notices are unprinted, the next reading of the settings waits for room. No period's report is dropped.
 - Nothing is saved, so killing the command loses what's queued.

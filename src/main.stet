@@ -4,6 +4,7 @@ import cli
 import io
 import sockets
 import tasks
+import unix
 import ./batches { MaxWait, Policy, Slots, Threshold }
 import ./notices { Notices }
 import ./outbox { MessageQueue, Outbox, Producer }
@@ -15,6 +16,7 @@ import ./ring { Message, Ring, RingBuffer }
 import ./sender
 import ./settings_file
 import ./unprinted { AnswerQueue, Unprinted }
+import ./wakeups
 
 // Only the sender moves messages, so its claims cover every batch.
 claim never uses Ring.post except [sender.run]
@@ -202,18 +204,25 @@ fn answer_signals(options: Options, signals: sockets.SignalQueue) {
   }
 }
 
-// Runs `work`. It reloads at each SIGUSR2, and prints the report at each SIGUSR1 and at the end.
-fn with_controls<R: Owned>(options: Options, notices: Notices, work: fn() -> R) -> R {
+// Runs `work`, and returns its result and any stop signal, which cancels `work` and nothing else.
+// It reloads at each SIGUSR2, and prints the report at each SIGUSR1 and at the end.
+fn with_controls<R: Owned>(
+  options: Options,
+  notices: Notices,
+  work: fn() -> R,
+) -> (R, unix.SignalKind?) {
   with Unprinted = AnswerQueue() {
     sockets.receive_signals([:usr1, :usr2], signals => {
-      unprinted.with_printer(
-        text => notices.print(text),
-        () => {
-          outcome = tasks.cancel_when(work, () => answer_signals(options, signals))
-          unprinted.queue(:lasting(periods.report()))
-          outcome
-        },
-      )
+      sockets.until_signal([:int, :term, :hup], forever, () => {
+        unprinted.with_printer(
+          text => notices.print(text),
+          () => {
+            outcome = wakeups.with_helper(work, () => answer_signals(options, signals))
+            unprinted.queue(:lasting(periods.report()))
+            outcome
+          },
+        )
+      })
     })
   }
 }
@@ -236,10 +245,8 @@ fn main() -> u8 {
   (exit_code, stopped_by) = with Ring = RingBuffer(policy.slots),
       Outbox = MessageQueue(producers: inputs.size),
       CurrentPeriod = Period.first(policy, Clock.monotonic()) {
-    // These signals stop the reading, and what has been read still goes out.
-    with_controls(options, notices, () => sockets.until_signal([:int, :term, :hup], forever, () => {
-      relay_inputs(inputs, notices)
-    }))
+    // A stop signal ends the reading, and what has been read still goes out.
+    with_controls(options, notices, () => relay_inputs(inputs, notices))
   }
 
   if exit_code == 0 and stopped_by is some(signal) { Signals.exit_with_signal(signal) }

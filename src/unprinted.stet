@@ -51,6 +51,7 @@ pub fn queue(take answer: Answer) {
 }
 
 // Runs `work`, and returns its result once each answer that it queued has been printed, in order.
+// A cancel only reaches `work`.
 pub fn with_printer<R: Owned>(print: concurrent fn(Str), work: fn() -> R) -> R {
   (outcome, _) = tasks.all(
     () => {
@@ -58,10 +59,12 @@ pub fn with_printer<R: Owned>(print: concurrent fn(Str), work: fn() -> R) -> R {
       Unprinted.close()
       result
     },
-    () => while wakeups.answers.wait_until(() => not Unprinted.is_idle())
-        and Unprinted.take_oldest() is some(answer) {
-      print(answer.text())
-    },
+    () => tasks.uncanceled(forever, () => {
+      while wakeups.answers.wait_until(() => not Unprinted.is_idle())
+          and Unprinted.take_oldest() is some(answer) {
+        print(answer.text())
+      }
+    }),
   )
 
   outcome

@@ -41,3 +41,14 @@ test "once the queue is full, the next answer waits for room and none is lost" {
 
   expect printed == List.filled_by(1100, number => "{number}")
 }
+
+test "a cancel stops the work, and what it queued is still printed" {
+  printed = tasks.limit_waits(1m, () => printed_slowly(() => {
+    for text in ["a", "b"] { queue(:lasting(text)) }
+    expect tasks.sleep(forever) is not :woke
+    _ = tasks.uncanceled(forever, () => tasks.sleep(3h))
+    queue(:lasting("c"))
+  }))
+
+  expect printed == ["a", "b", "c"]
+}
