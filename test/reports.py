@@ -1,6 +1,7 @@
 #!/usr/bin/env python3
 """Fills the standard error of the built program, $PROGRAM, and reads it only after the run. Every
-period's report has to come whole and once, whenever a stop signal does."""
+period's report has to come whole and once, whenever a stop signal does and however long the
+stall."""
 import itertools
 import os
 import re
@@ -28,17 +29,28 @@ def connect(kind):
     """Returns the reader's descriptor and the program's."""
     if kind == "pipe":
         return os.pipe()
+    if kind == "tcp":
+        # Buffers of a fixed size don't grow once they're full.
+        with socket.socket() as server, socket.socket() as client:
+            server.setsockopt(socket.SOL_SOCKET, socket.SO_RCVBUF, 4096)
+            client.setsockopt(socket.SOL_SOCKET, socket.SO_SNDBUF, 4096)
+            server.bind(("127.0.0.1", 0))
+            server.listen()
+            client.connect(server.getsockname())
+            return server.accept()[0].detach(), client.detach()
     ends = socket.socketpair()
     return [end.detach() for end in ends]
 
 
 def fill(descriptor):
     os.set_blocking(descriptor, False)
-    try:
-        while True:
-            os.write(descriptor, b"\n" * 4096)
-    except BlockingIOError:
-        os.set_blocking(descriptor, True)
+    for size in [4096, 4096, 1, 1]:
+        try:
+            while True:
+                os.write(descriptor, b"\n" * size)
+        except BlockingIOError:
+            time.sleep(0.1)  # TCP makes room as the first bytes are acknowledged.
+    os.set_blocking(descriptor, True)
 
 
 class Run:
@@ -65,13 +77,15 @@ class Run:
         os.rename(f"{self.folder}/new", f"{self.folder}/tune.conf")
 
     def take(self, step):
-        """Takes a step, which is "change", "close" or a signal, and gives it time to be handled."""
+        """Takes a step, which is a word or a signal, and gives it time to be handled."""
         if step == "change":
             self.slots += 1
             self.write_settings()
             self.process.send_signal(SIGUSR2)
         elif step == "close":
             self.process.stdin.close()
+        elif step == "wait":
+            time.sleep(39)  # An ordinary write to a TCP connection gives up after 30 seconds.
         else:
             self.process.send_signal(step)
         time.sleep(1)
@@ -105,10 +119,14 @@ endings = [["close"], ["close", SIGTERM, SIGHUP, SIGTERM]]
 for stop in STOPS:
     endings += [[stop], [stop, "close"], ["close", stop]]
 
-with ThreadPoolExecutor(24) as pool:
+with ThreadPoolExecutor(32) as pool:
     checks = [pool.submit(expect_cut_short, first) for first in STOPS]
+    for kind, steps in itertools.product(
+        ["tcp", "pipe", "socket"], [["change"] * 3 + ["wait", "close"], ["close", "wait"]]
+    ):
+        checks.append(pool.submit(expect_reports, kind, False, steps))
     for kind, has_bad_input, changes, ending in itertools.product(
-        ["pipe", "socket"], [False, True], [[], ["change"]], endings
+        ["tcp", "pipe", "socket"], [False, True], [[], ["change"]], endings
     ):
         checks.append(pool.submit(expect_reports, kind, has_bad_input, changes + ending))
     for check in checks:
