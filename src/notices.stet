@@ -37,7 +37,8 @@ pub fn Notices.print(self, text: Str) {
   tasks.uncanceled(forever, () => match @route {
     // This takes turns with the consumer's writes, so it can't land inside a message.
     :with_output => io.write_stdout("{text}\n") catch _ {}
-    :stream(errors) => _ = Net.write(errors, "{text}\n")
+    // A plain `Net.write` would give up on a TCP connection after 30 seconds.
+    :stream(errors) => _ = net.write_counted(errors, "{text}\n", idle: forever)
     :direct => io.print_error(text)
   })
 }
