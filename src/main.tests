@@ -29,6 +29,31 @@ test "a message's bytes aren't changed" with scenarios {
   })
 }
 
+test "lines come out whole from standard input, however many reads they take" with scenarios {
+  temperatures = List.filled_by(500, number => "temp={1000 + number}\n").join("")
+  (arguments, input, output_end, count) = each(
+    ("", temperatures + "load=7\n", "", 501),
+    ("-", "x".repeat(4095) + "\n" + "y".repeat(4097) + "\nz\n", "", 3),
+    ("", "16187\n\n16", "\n", 3),
+  )
+
+  with_tool(() => {
+    outcome = run_command(arguments, input)
+    expect outcome.exit_code == 0 and outcome.stdout == input + output_end
+    expect outcome.stderr.contains("whole run: {count} messages")
+  })
+}
+
+test "an old report is an input like any other if standard error leads elsewhere" with scenarios {
+  with_tool(() => {
+    write_file("a.log", "")
+    write_file("err.log", "held for credit: 0.0 ms\n")
+    outcome = run_command("a.log err.log")
+    expect outcome.exit_code == 0 and outcome.stdout == "held for credit: 0.0 ms\n"
+    expect outcome.stderr.contains("whole run: 1 message in 1 batch")
+  })
+}
+
 // Returns this many lines, as in "a0\na1\n".
 fn numbered_lines(producer: Str, count: Size) -> Text {
   List.filled_by(count, number => "{producer}{number}\n").join("")
@@ -162,6 +187,15 @@ test "an input that can't be read doesn't stop the others" with scenarios {
     outcome = run_command("missing b")
     expect outcome.exit_code == 1 and outcome.stdout == "b1\nb2\n"
     expect outcome.stderr.starts_with("credit-ring: \"missing\": no such file or folder\n")
+  })
+}
+
+test "a run with an input that can't be read still ends with its report" with scenarios {
+  with_tool(() => {
+    write_file("tune.conf", "slots 128\n")
+    outcome = run_command("-c tune.conf - missing", input: "a\n")
+    expect outcome.exit_code == 1 and outcome.stdout == "a\n"
+    expect outcome.stderr.contains("whole run: 1 message in 1 batch")
   })
 }
 

@@ -22,3 +22,16 @@ expect_shorter '"$PROGRAM" <> f' 1
 seq 100000 > f
 (ulimit -f 20000; { read -r header; "$PROGRAM" 2> err; } < f | cat >> f)
 { seq 100000; seq 2 100000; } | cmp - f
+
+# A stop signal ends the reading, and leaves no gap and no part of a line.
+seq 1000000 > f
+mkfifo stalled
+{ read -r header; exec "$PROGRAM"; } < f > stalled 2> err &
+pid=$!
+{ read -r first; kill -TERM $pid; sleep 0.5; echo "$first"; cat; } < stalled > out
+code=0
+wait $pid || code=$?
+[ $code = 143 ]
+count=$(wc -l < out)
+[ "$count" -lt 999999 ]
+seq 2 $((count + 1)) | cmp - out
