@@ -2,7 +2,6 @@
 
 ## Open questions
 - **Should an empty packet on standard input be skipped?** It used to end the input silently, as it does for `cat`. The ticket rules out a silent loss, so it's now an error. Skipping it would keep a stray one from ending a run, but a sender could then never end a UDP input.
-- **What should happen if the slots are lowered below what the ring holds?** The ticket only describes a rise. Here the change is accepted and no message is dropped, so the ring stays above its new size until the consumer catches up, and nothing is posted meanwhile. Refusing such a file would keep the ring within its size, but whether a file is good would then depend on the moment.
 
 ## Rules that must always hold
 1. Every message is posted exactly once.
@@ -29,6 +28,7 @@
 - A batch is as large as the queue and the credit allow, so it may be well above the threshold.
 - A producer stops reading while it has its share queued, which is as many messages as the slots in force. A message's wait starts when it's queued, and not while it's still in a pipe.
 - Raising the slots grants the difference as credit. Lowering them takes it back, first from unused credit and then from the consumer's next grants.
+- Slots that are lowered below what the ring holds are accepted. Nothing is dropped, and nothing is posted until there's room.
 - A producer that's above its share after the slots are lowered keeps what it has queued, and queues no more until it's below. That includes a line that it was already reading.
 - Lines from different inputs are interleaved in the order that they were queued. Nothing marks which input a line came from.
 - A message is any bytes up to a line feed, of any length. Blank lines and repeats count.
