@@ -42,6 +42,10 @@ claim never uses Net except [Notices.print]
 // Reports wait to be printed only while the stop signals are caught, so that those can't lose one.
 claim before unprinted.with_printer inside sockets.until_signal { true }
 
+claim before sockets.until_signal(stops, grace, _) {
+  stops.has(:int) and stops.has(:term) and stops.has(:hup) and grace == forever
+}
+
 // The settings are read by the options that were given.
 claim before Options.read_policy(used) {
   any cli.read<Options> returned options { identical(used, options) }
