@@ -22,10 +22,23 @@ test "every input's lines come out once, in their own order" with scenarios {
   })
 }
 
+test "a file is read once for each of its names" with scenarios {
+  with_tool(() => {
+    write_file("a.log", "up\n")
+    outcome = run_command("-t 3 -w 1h a.log ./a.log a.log")
+    expect outcome.exit_code == 0 and outcome.stdout == "up\nup\nup\n"
+    expect outcome.stderr.contains("whole run: 3 messages in 1 batch")
+  })
+}
+
 test "a message's bytes aren't changed" with scenarios {
   with_tool(() => {
     expect run_command("", input: "").stdout == ""
     expect run_command("", input: "x\r\n\n\nx\nlast").stdout == "x\r\n\n\nx\nlast\n"
+
+    outcome = run_command("-w 0s", input: "x\r\n\r\n\ty \nx\r\n")
+    expect outcome.exit_code == 0 and outcome.stdout == "x\r\n\r\n\ty \nx\r\n"
+    expect outcome.stderr.contains("max-wait 0.0 ms")
   })
 }
 
@@ -174,11 +187,18 @@ test "a run ends with a report of its batches" with scenarios {
   })
 }
 
-test "the report gives the slots without commas" with scenarios {
+table Figure   | arguments: Str    | input: Str        | shown: Str {
+  average_size | "-t 2 -s 2 -w 1s" | "a\nb\nc\nd\ne\n" | "5 messages in 3 batches, 1.7 on average"
+  tied_time    | "-t 1 -w 250us"   | "a\n"             | "max-wait 0.3 ms"
+  many_slots   | "-s 2000"         | ""                | "\nslots: 2000\n"
+}
+
+test "the report rounds its figures, and gives the slots without commas" with scenarios {
+  figure = each(Figure.all)
   with_tool(() => {
-    outcome = run_command("-s 2000")
-    expect outcome.exit_code == 0 and outcome.stdout == ""
-    expect outcome.stderr.contains("\nslots: 2000\n")
+    outcome = run_command(figure.arguments, figure.input)
+    expect outcome.exit_code == 0 and outcome.stdout == figure.input
+    expect outcome.stderr.contains(figure.shown)
   })
 }
 
@@ -200,12 +220,13 @@ test "a run with an input that can't be read still ends with its report" with sc
 }
 
 test "an input that opens but can't be read fails the run, wherever it's listed" with scenarios {
-  arguments = each("folder b", "b folder")
+  arguments = each("logs a.log", "a.log logs")
   with_tool(() => {
-    write_file("folder/file", "")
+    write_file("logs/x.log", "x\n")
+    write_file("a.log", "a1\na2\n")
     outcome = run_command(arguments)
-    expect outcome.exit_code == 1 and outcome.stdout == "b1\nb2\n"
-    expect outcome.stderr.starts_with("credit-ring: \"folder\": it's a folder\n")
+    expect outcome.exit_code == 1 and outcome.stdout == "a1\na2\n"
+    expect outcome.stderr.starts_with("credit-ring: \"logs\": it's a folder\n")
   })
 }
 
@@ -331,8 +352,9 @@ table Mistake   | arguments: Str | complaint: Str {
 test "options that can't work are refused" with scenarios {
   with_tool(
     () => for mistake in Mistake.all {
-      outcome = run_command(mistake.arguments)
-      expect outcome.exit_code == 2 and outcome.stderr.contains(mistake.complaint)
+      outcome = run_command(mistake.arguments, input: "a\n")
+      expect outcome.exit_code == 2 and outcome.stdout == ""
+      expect outcome.stderr.contains(mistake.complaint)
     }
   )
 }
@@ -354,6 +376,11 @@ test "the settings file outranks the options, and leaves them what it omits" wit
     empty = run_command("-t 2 -w 1h -c tune.conf", input: "x\ny\n")
     expect empty.exit_code == 0 and empty.stdout == "x\ny\n"
     expect empty.stderr.contains("period 1: threshold 2, max-wait 3600000.0 ms, lasted ")
+
+    write_file("tune.conf", "max-wait 1min 30s\nthreshold 2\n")
+    two_words = run_command("-c tune.conf", input: "a\nb\n")
+    expect two_words.exit_code == 0 and two_words.stdout == "a\nb\n"
+    expect two_words.stderr.contains("period 1: threshold 2, max-wait 90000.0 ms")
   })
 }
 
@@ -384,6 +411,7 @@ table BadStart | arguments: Str           | contents: Str                       
   above_own    | "-c tune.conf"           | "threshold 9\nmax-wait 5ms\nslots 8\n" | "\"tune.conf\": line 1: "
   no_slots     | "-c tune.conf"           | "threshold 300\n\nslots 0\n"           | "\"tune.conf\": line 3: "
   slots_twice  | "-c tune.conf"           | "slots 64\nslots 64\n"                 | "\"tune.conf\": line 2: "
+  windows      | "-c tune.conf"           | "# night\r\nthreshold 8\r\n"           | "line 2: it ends with a carriage return"
   high_option  | "-t 300 -c tune.conf"    | "slots 512\n"                          | "--threshold is above --slots"
   missing      | "-c missing.conf a"      | ""                                     | "\"missing.conf\": no such file"
   folder       | "-c folder"              | ""                                     | "\"folder\": it isn't a regular file"
