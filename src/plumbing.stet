@@ -23,7 +23,8 @@ pub data Input { path: Path?, stat: io.Stat? }
 
 fn Input.at(path: Path?) -> Input { Input { path, stat: look_up(path else "/dev/stdin") } }
 
-pub fn Input.has_changed(self) -> Bool { Input.at(@path).stat != @stat }
+// Returns what the input leads to by now.
+pub fn Input.stat_now(self) -> io.Stat? { io.stat(@path else "/dev/stdin") }
 
 // What one reader takes from a stream, no other gets.
 fn is_stream(stat: io.Stat) -> Bool { stat.kind is :pipe | :socket | :char_device }

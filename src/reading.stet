@@ -26,6 +26,13 @@ const stdin_name = "standard input"
 
 fn bad_stdin(fault: Fault) -> BadInput { BadInput { name: stdin_name, fault } }
 
+// Call this when a file's bytes run out before its first size. That needn't be a fault: a file in
+// /sys overstates its size, and an `io.Reader` fails in the same way if a read times out.
+fn fail_if_shorter(input: Input, name: Str) {
+  now = input.stat_now() catch _ { none }
+  if now != input.stat { fail BadInput { name, fault: :shorter } }
+}
+
 // Returns how many bytes were read, which is 0 at the end of the input.
 fn read_stdin(edit buffer: [u8]) -> Size {
   match Stdin.read_into(edit buffer) {
@@ -48,21 +55,19 @@ fn stdin_offset() -> Int {
 }
 
 // The file on standard input, from where it stood at the start to where it ended then.
-type RestOfFile { opened: io.Stat, offset: Int }
+type RestOfFile { input: Input, first_size: Int, offset: Int }
 
 fn RestOfFile.read(edit self, edit buffer: [u8]) -> Size {
   // A file in /proc has a size of 0 whatever it holds. An empty one that has grown doesn't.
-  if @opened.size == 0 {
+  if @first_size == 0 {
     count = read_stdin(edit buffer)
-    return if io.stat("/dev/stdin")?.size == 0 { count } else { 0 }
+    return if @input.stat_now()?.size == 0 { count } else { 0 }
   }
 
-  if @offset >= @opened.size { return 0 }
-  wanted = min(@opened.size - @offset, buffer.size)
+  if @offset >= @first_size { return 0 }
+  wanted = min(@first_size - @offset, buffer.size)
   count = read_stdin(edit buffer[..wanted])
-
-  // A file in /sys ends before its size without having changed.
-  if count == 0 and io.stat("/dev/stdin") != @opened { fail bad_stdin(:shorter) }
+  if count == 0 { fail_if_shorter(@input, stdin_name) }
   @offset += count
   count
 }
@@ -169,7 +174,7 @@ pub fn open(input: Input) -> Lines {
   reader = io.reader_or_stdin(input.path)
   if input.path is none and input.stat is some(opened) {
     if opened.kind is :file and reader.size() is none {
-      source = Source.file(RestOfFile { opened, offset: stdin_offset() })
+      source = Source.file(RestOfFile { input, first_size: opened.size, offset: stdin_offset() })
       return :checked(CheckedStdin { source, buffer: List.filled(65_536, 0) })
     }
 
@@ -198,11 +203,7 @@ pub fn Lines.next(edit self) -> Message? {
   match edit self {
     :checked(stdin) => stdin.next()
     :buffered(reader, input) => reader.read_until('\n') catch e {
-      // A Reader also calls a file busy if a read of it times out.
-      if e.reason is :busy and input.has_changed() {
-        fail BadInput { name: e.path, fault: :shorter }
-      }
-
+      if e.reason is :busy { fail_if_shorter(input, e.path) }
       fail e
     }
   }
