@@ -11,6 +11,7 @@ import ./outbox { MessageQueue, Outbox, Producer }
 import ./periods { CurrentPeriod, Period }
 import ./plumbing { Input }
 import ./reading { Lines }
+import ./reading/packets
 import ./relay
 import ./ring { Message, Ring, RingBuffer }
 import ./sender
@@ -36,7 +37,7 @@ claim before write_lines inside relay.hand_over { true }  // Only a delivery may
 
 // After the options, only notices go to standard error. This covers `Stderr` as well as the log.
 claim never uses Log except [Notices.print, cli.read, cli.report]
-claim never uses Exec except [Notices.new, reading.has_packets]
+claim never uses Exec except [Notices.new, packets.are_on_stdin]
 claim never uses Net except [Notices.print]
 
 // Reports wait to be printed only while the stop signals are caught, so that those can't lose one.
