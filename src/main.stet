@@ -16,8 +16,8 @@ import ./relay
 import ./ring { Message, Ring, RingBuffer }
 import ./sender
 import ./settings_file
+import ./side_task
 import ./unprinted { AnswerQueue, Unprinted }
-import ./wakeups
 
 // Only the sender moves messages, so its claims cover every batch.
 claim never uses Ring.post except [sender.run]
@@ -222,7 +222,7 @@ fn with_controls<R: Owned>(
         unprinted.with_printer(
           text => notices.print(text),
           () => {
-            outcome = wakeups.with_helper(work, () => answer_signals(options, signals))
+            outcome = side_task.run_during(work, () => answer_signals(options, signals))
             unprinted.queue(:lasting(periods.report()))
             outcome
           },

@@ -4,6 +4,7 @@ import ./outbox { Outbox, Producer }
 import ./periods { CurrentPeriod }
 import ./ring { Message, Ring }
 import ./sender
+import ./side_task
 import ./wakeups
 
 // Each producer has a share of the queue of its own, so that a busy one can't crowd out a quiet
@@ -90,16 +91,9 @@ fn consume<E>(deliver: fn([Message]) fails E) {
 // Returns the result of `produce`, once everything that it queued has been delivered. A cancel only
 // reaches `produce`, so that it loses no message. If `deliver` fails, `produce` is canceled.
 pub fn run<R: Owned, E>(produce: fn() -> R, deliver: concurrent fn([Message]) fails E) -> R {
-  (produced, _) = tasks.all(
-    () => {
-      outcome = produce()
-      Outbox.close()
-      outcome
-    },
-    () => tasks.uncanceled(forever, () => {
-      _ = tasks.all(() => sender.run(), () => consume(deliver))
-    }),
+  side_task.run(
+    produce,
+    () => Outbox.close(),
+    () => { _ = tasks.all(() => sender.run(), () => consume(deliver)) },
   )
-
-  produced
 }

@@ -1,6 +1,6 @@
 // Holds the answers to the operator's signals until they're printed, so that a stalled standard
 // error doesn't hold up the next change.
-import tasks
+import ./side_task
 import ./wakeups
 
 // Memory mustn't grow with periods, and no period's report may be dropped, so signals wait for
@@ -50,22 +50,15 @@ pub fn queue(take answer: Answer) {
   _ = wakeups.answers.wait_until(() => not Unprinted.is_full())
 }
 
+fn print_until_closed(print: fn(Str)) {
+  while wakeups.answers.wait_until(() => not Unprinted.is_idle())
+      and Unprinted.take_oldest() is some(answer) {
+    print(answer.text())
+  }
+}
+
 // Runs `work`, and returns its result once each answer that it queued has been printed, in order.
 // A cancel only reaches `work`.
 pub fn with_printer<R: Owned>(print: concurrent fn(Str), work: fn() -> R) -> R {
-  (outcome, _) = tasks.all(
-    () => {
-      result = work()
-      Unprinted.close()
-      result
-    },
-    () => tasks.uncanceled(forever, () => {
-      while wakeups.answers.wait_until(() => not Unprinted.is_idle())
-          and Unprinted.take_oldest() is some(answer) {
-        print(answer.text())
-      }
-    }),
-  )
-
-  outcome
+  side_task.run(work, () => Unprinted.close(), () => print_until_closed(print))
 }

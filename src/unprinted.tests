@@ -1,4 +1,5 @@
 import sim
+import tasks
 
 port Printed {
   line(text: Str)
