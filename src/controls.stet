@@ -1,0 +1,59 @@
+// What the operator's signals do. SIGUSR1 asks for a report, SIGUSR2 for a reading of the settings
+// file, and SIGINT, SIGTERM and SIGHUP for a stop.
+import sockets
+import tasks
+import unix
+import ./notices { Notices }
+import ./options { Options }
+import ./periods
+import ./side_task
+import ./unprinted { AnswerQueue, Unprinted }
+
+// Reads the settings file again and applies it. Returns what to tell the operator.
+fn reload(options: Options) -> Text {
+  // A good reading is applied whole, and a bad one not at all.
+  claim before periods.change(policy) { last Options.read_policy returned read and policy == read }
+  claim after Options.read_policy returned _ { periods.change called }
+  claim options.settings is none or Options.read_policy called
+
+  // The report of a period that ends is passed on.
+  claim every periods.change returned ended {
+    if ended is some(report) { result == report }
+  }
+
+  if options.settings is none { return "no settings file" }
+
+  // The end of the run would otherwise cut the reading short, and that would look like a bad file.
+  policy = tasks.uncanceled(forever, () => options.read_policy()) catch e {
+    return "credit-ring: {e}"
+  }
+
+  periods.change(policy) else "settings unchanged"
+}
+
+fn answer_signals(options: Options, signals: sockets.SignalQueue) {
+  while signals.next() is some(signal) {
+    unprinted.queue(
+      if signal is :usr2 { :lasting(reload(options)) } else { :interim(periods.report()) }
+    )
+  }
+}
+
+// Runs `work`, and returns its result and any stop signal, which cancels `work` and nothing else.
+// It reloads at each SIGUSR2, and prints the report at each SIGUSR1 and at the end.
+pub fn run<R: Owned>(options: Options, notices: Notices, work: fn() -> R) -> (R, unix.SignalKind?) {
+  with Unprinted = AnswerQueue() {
+    sockets.receive_signals([:usr1, :usr2], signals => {
+      sockets.until_signal([:int, :term, :hup], forever, () => {
+        unprinted.with_printer(
+          text => notices.print(text),
+          () => {
+            outcome = side_task.run_during(work, () => answer_signals(options, signals))
+            unprinted.queue(:lasting(periods.report()))
+            outcome
+          },
+        )
+      })
+    })
+  }
+}
