@@ -1,6 +1,6 @@
 // What the operator's signals do. SIGUSR1 asks for a report, SIGUSR2 for a reading of the settings
 // file, and SIGINT, SIGTERM and SIGHUP for a stop.
-import sockets
+import sockets { SignalQueue }
 import tasks
 import unix
 import ./notices { Notices }
@@ -31,29 +31,41 @@ fn reload(options: Options) -> Text {
   periods.change(policy) else "settings unchanged"
 }
 
-fn answer_signals(options: Options, signals: sockets.SignalQueue) {
+fn answer_signals(options: Options, signals: SignalQueue) {
   while signals.next() is some(signal) {
-    unprinted.queue(
-      if signal is :usr2 { :lasting(reload(options)) } else { :interim(periods.report()) }
-    )
+    if signal is :usr2 {
+      unprinted.queue(:lasting(reload(options)))
+    } else {
+      unprinted.queue(:interim(periods.report()))
+    }
   }
+}
+
+// Answers SIGUSR1 and SIGUSR2 until `work` returns, and then queues the last period's report.
+fn answer_during<R: Owned>(work: fn() -> R, options: Options, signals: SignalQueue) -> R {
+  outcome = side_task.run_during(work, () => answer_signals(options, signals))
+  unprinted.queue(:lasting(periods.report()))
+  outcome
+}
+
+// A stop signal cancels `work`, which may then take as long as it needs. The other two are queued
+// for it to read.
+fn with_signals_caught<R: Owned>(work: fn(SignalQueue) -> R) -> (R, unix.SignalKind?) {
+  sockets.receive_signals([:usr1, :usr2], signals => {
+    sockets.until_signal([:int, :term, :hup], forever, () => work(signals))
+  })
 }
 
 // Runs `work`, and returns its result and any stop signal, which cancels `work` and nothing else.
 // It reloads at each SIGUSR2, and prints the report at each SIGUSR1 and at the end.
 pub fn run<R: Owned>(options: Options, notices: Notices, work: fn() -> R) -> (R, unix.SignalKind?) {
   with Unprinted = AnswerQueue() {
-    sockets.receive_signals([:usr1, :usr2], signals => {
-      sockets.until_signal([:int, :term, :hup], forever, () => {
-        unprinted.with_printer(
-          text => notices.print(text),
-          () => {
-            outcome = side_task.run_during(work, () => answer_signals(options, signals))
-            unprinted.queue(:lasting(periods.report()))
-            outcome
-          },
-        )
-      })
+    // The signals stay caught until the last report has been printed.
+    with_signals_caught(signals => {
+      unprinted.with_printer(
+        text => notices.print(text),
+        () => answer_during(work, options, signals),
+      )
     })
   }
 }
