@@ -3,7 +3,7 @@
 import sockets { SignalQueue }
 import tasks
 import unix
-import ./notices { Notices }
+import ./notices { Notices, error_notice }
 import ./options { Options }
 import ./periods
 import ./side_task
@@ -25,7 +25,7 @@ fn reload(options: Options) -> Text {
 
   // The end of the run would otherwise cut the reading short, and that would look like a bad file.
   policy = tasks.uncanceled(forever, () => options.read_policy()) catch e {
-    return "credit-ring: {e}"
+    return error_notice("{e}")
   }
 
   periods.change(policy) else "settings unchanged"

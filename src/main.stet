@@ -5,7 +5,7 @@ import io
 import sockets
 import tasks
 import ./controls
-import ./notices { Notices }
+import ./notices { Notices, command_name, error_notice }
 import ./options { Options }
 import ./outbox { MessageQueue, Outbox }
 import ./periods { CurrentPeriod, Period }
@@ -90,7 +90,7 @@ fn relay_inputs(inputs: [Input], notices: Notices) -> u8 {
     () => tasks.map_index(inputs.size, at => produce(at, inputs[at], notices)),
     write_lines,
   ) catch e {
-    notices.print("credit-ring: messages were lost: {e}")
+    notices.print(error_notice("messages were lost: {e}"))
     return 3
   }
 
@@ -98,15 +98,15 @@ fn relay_inputs(inputs: [Input], notices: Notices) -> u8 {
 }
 
 fn main() -> u8 {
-  options = cli.read<Options>("credit-ring") catch e { return cli.report(e) }
+  options = cli.read<Options>(command_name) catch e { return cli.report(e) }
   notices = Notices()
   policy = options.read_policy() catch e {
-    notices.print("credit-ring: {e}")
+    notices.print(error_notice("{e}"))
     return 2
   }
 
   inputs = plumbing.inputs_to_read(options.input_paths()) catch e {
-    notices.print("credit-ring: {e}")
+    notices.print(error_notice("{e}"))
     return 2
   }
 

@@ -5,6 +5,11 @@ import net
 import tasks
 import ./plumbing
 
+pub const command_name = "credit-ring"
+
+// Returns the notice for an error, which begins with the command's name.
+pub fn error_notice(problem: Str) -> Text { "{command_name}: {problem}" }
+
 type Route =
   | with_output         // Standard error leads to the same place as standard output.
   | stream(net.ConnId)  // Its reader may stall, and a write to this holds up only its own task.

@@ -1,6 +1,6 @@
 // Each input has a producer, which reads its lines into the queue.
 import io
-import ./notices { Notices }
+import ./notices { Notices, error_notice }
 import ./outbox { Producer }
 import ./plumbing { Input }
 import ./reading { Lines }
@@ -39,7 +39,7 @@ pub fn produce(producer: Producer, input: Input, notices: Notices) -> Bool {
     while reader.next() is some(line) { relay.queue(producer, line) }
   } catch e {
     if e is io.Error { reason: :canceled, .. } { return true }
-    notices.print("credit-ring: {e}")
+    notices.print(error_notice("{e}"))
     return false
   }
 

@@ -3,6 +3,7 @@ import cli
 import io
 import system
 import ./batches { MaxWait, Policy, Slots, Threshold }
+import ./notices { command_name }
 
 table Mistake     | message: LogLine {
   unknown_line    | "expected threshold VALUE, max-wait VALUE or slots VALUE"
@@ -37,7 +38,7 @@ type Name = threshold | max_wait | slots
 // This uses the options' own parser, so that the two accept just the same values.
 fn parse_as_option(name: Str, value: [u8]) -> Given? {
   option = "--{name}={try value.utf8()}"
-  cli.parse<Given>("credit-ring", [option]) catch _ { none }
+  cli.parse<Given>(command_name, [option]) catch _ { none }
 }
 
 const blanks = ascii_set(" \t")
