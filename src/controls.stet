@@ -36,7 +36,7 @@ fn answer_signals(options: Options, signals: SignalQueue) {
     if signal is :usr2 {
       unprinted.queue(:lasting(reload(options)))
     } else {
-      unprinted.queue(:interim(periods.report()))
+      unprinted.queue(:interim(periods.report_so_far()))
     }
   }
 }
@@ -44,7 +44,7 @@ fn answer_signals(options: Options, signals: SignalQueue) {
 // Answers SIGUSR1 and SIGUSR2 until `work` returns, and then queues the last period's report.
 fn answer_during<R: Owned>(work: fn() -> R, options: Options, signals: SignalQueue) -> R {
   outcome = side_task.run_during(work, () => answer_signals(options, signals))
-  unprinted.queue(:lasting(periods.report()))
+  unprinted.queue(:lasting(periods.report_so_far()))
   outcome
 }
 

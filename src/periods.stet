@@ -6,7 +6,7 @@ import ./ring { Ring }
 import ./stats { Tally, Totals, Waits }
 import ./wakeups { without_waiting }
 
-pub shared port CurrentPeriod = Period { policy, record, count_held, start_next, report }
+pub shared port CurrentPeriod = Period { policy, record, add_time_held, start_next, report }
 
 pub type Period {
   number: Int = 1,
@@ -51,7 +51,7 @@ pub fn Period.record(edit self, size: Size, credit: Size, waits: Waits) {
   @waits = @waits.plus(waits)
 }
 
-pub fn Period.count_held(
+pub fn Period.add_time_held(
   edit self,
   oldest_wait: Duration,
   full_for: Duration,
@@ -114,7 +114,7 @@ pub fn Period.report(self, queued: Size, now: MonotonicTime) -> Text {
 pub fn count_held(now: MonotonicTime) {
   backlog = Outbox.backlog(now) else return
   full_for = Outbox.time_with(CurrentPeriod.policy().threshold, now)
-  CurrentPeriod.count_held(backlog.oldest_wait, full_for, Ring.free_slots(), now)
+  CurrentPeriod.add_time_held(backlog.oldest_wait, full_for, Ring.free_slots(), now)
 }
 
 fn report_at(now: MonotonicTime) -> Text {
@@ -123,7 +123,7 @@ fn report_at(now: MonotonicTime) -> Text {
 }
 
 // Returns the report of the current period so far.
-pub fn report() -> Text { report_at(Clock.monotonic()) }
+pub fn report_so_far() -> Text { report_at(Clock.monotonic()) }
 
 // Puts these settings in force, and returns the last report of the period that this ends. Returns
 // none if they're in force already.

@@ -40,7 +40,7 @@ test "the next period starts from zero, and has its own settings" {
   var period = Period.first(policy, start)
   period.record(1099, credit: 2000, Waits { total_micros: 9_000_000, longest: 1s })
   period.record(1, credit: 1, Waits { total_micros: 1_000_000, longest: 1s })
-  period.count_held(1s, full_for: 1s, credit: 0, start + 1s)
+  period.add_time_held(1s, full_for: 1s, credit: 0, start + 1s)
   period.start_next(Policy { threshold: 2, max_wait: 1ms, slots: 1024 }, start + 1s)
   period.record(2, credit: 2, Waits { total_micros: 600, longest: 500us })
   expect period.report(queued: 0, start + 3s) == """

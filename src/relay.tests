@@ -91,7 +91,7 @@ fn relay(
       },
     )
 
-    Timeline.reported(periods.report())
+    Timeline.reported(periods.report_so_far())
   }
 }
 

@@ -88,13 +88,13 @@ test "the report tells a flush that was short of credit from one that was short 
   beside_sender(() => {
     add("a b")
     expect posts_after(1s) == "a b"
-    expect periods.report().contains("1 short of messages, 0 short of credit")
+    expect periods.report_so_far().contains("1 short of messages, 0 short of credit")
     add("c")
     expect posts_after(1s) == "a b | c"
-    expect periods.report().contains("2 short of messages, 0 short of credit")
+    expect periods.report_so_far().contains("2 short of messages, 0 short of credit")
     add("d e f")
     expect posts_after(1s) == "a b | c | d e"
-    expect periods.report().contains("2 short of messages, 1 short of credit")
+    expect periods.report_so_far().contains("2 short of messages, 1 short of credit")
   })
 }
 
@@ -102,20 +102,20 @@ test "a message's wait runs from its queueing to its post, even if that's for cr
   beside_sender(() => {
     add("a b c d e f")
     expect posts_after(1s) == "a b c d e"
-    expect periods.report().contains("waits: 0.0 ms on average, 0.0 ms at most")
+    expect periods.report_so_far().contains("waits: 0.0 ms on average, 0.0 ms at most")
     add("g")
     expect posts_after(200ms) == "a b c d e"
     free_slots(5)
     expect posts_after(1s) == "a b c d e | f g"
-    expect periods.report().contains("waits: 200.0 ms on average, 1200.0 ms at most")
+    expect periods.report_so_far().contains("waits: 200.0 ms on average, 1200.0 ms at most")
   })
 }
 
 // Lets the time pass, and returns the report's figure.
 fn held_after(time: Duration) -> Text {
   _ = tasks.sleep(time)
-  line =
-    periods.report().lines().first_where(line => line.starts_with("held")) else panic("no line")
+  line = periods.report_so_far().lines().first_where(line => line.starts_with("held"))
+    else panic("no line")
   line.trim_prefix("held for credit: ")
 }
 
