@@ -2,6 +2,7 @@
 // the counts of what they did, so that neither can change without the other.
 import ./batches { Policy }
 import ./outbox { Outbox }
+import ./report { Report }
 import ./ring { Ring }
 import ./stats { Tally, Totals, Waits }
 import ./wakeups { without_waiting }
@@ -82,30 +83,19 @@ pub fn Period.start_next(edit self, policy: Policy, now: MonotonicTime) {
   wakeups.sender.wake_all()
 }
 
-// This rounds in integers, since a float would misprint the longest settings.
-fn milliseconds(time: Duration) -> Text {
-  tenths = (time.micros() + 50) / 100
-  "{tenths / 10}.{tenths % 10} ms"
-}
-
 pub fn Period.report(self, queued: Size, now: MonotonicTime) -> Text {
-  var lines: List<Text> = [
-    @tally.report(),
-    "period {@number}: threshold {@policy.threshold}, max-wait {milliseconds(@policy.max_wait)}, "
-      + "lasted {milliseconds(now - @began_at)}",
-    "slots: {@policy.slots}",
-  ]
-
-  messages = @tally.totals().messages
-  if messages > 0 {
-    average = Int(@waits.total_micros / messages) * 1us
-    lines.push("waits: {milliseconds(average)} on average, {milliseconds(@waits.longest)} at most")
+  figures = Report {
+    period: @number,
+    policy: @policy,
+    lasted: now - @began_at,
+    tally: @tally,
+    waits: @waits,
+    held: @held,
+    queued,
+    whole_run: @whole_run(),
   }
 
-  lines.push("held for credit: {milliseconds(@held)}")
-  lines.push("queued now: {queued}")
-  lines.push("whole run: {@whole_run().text()}")
-  lines.join("\n")
+  figures.text()
 }
 
 // Brings the time held for credit up to now. Call it before each post, grant and resize. It looks

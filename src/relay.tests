@@ -4,7 +4,6 @@ import ./helpers { expect_fresh_credit_reads, posted_batches }
 import ./outbox { MessageQueue }
 import ./periods { CurrentPeriod, Period }
 import ./ring { RingBuffer }
-import ./stats { Totals }
 
 const slots = 4
 const producers = 3
@@ -154,6 +153,10 @@ fn time_held(policy: Policy) -> Duration {
 fn milliseconds(micros: Int, count: Int = 1) -> Text {
   tenths = (micros + 50 * count) / (100 * count)
   "{(F64(tenths) / 10.0).to_fixed(1)} ms"
+}
+
+fn totals(messages: Int, batches: Int) -> Text {
+  "{messages.with_noun("message", "messages")} in {batches.with_noun("batch", "batches")}"
 }
 
 // This counts from the recorded calls, so that it doesn't rely on the ring's own accounts.
@@ -318,10 +321,12 @@ fn expect_period(report: Str, policy: Policy, start: Progress, end: Progress) {
     expect total - call.args.delivered <= policy.slots
   }
 
-  own = Totals { messages: total - earlier, batches: end.posts - start.posts }
-  expect report.starts_with(if own.batches == 0 { "no batches" } else { "{own.text()}, " })
+  posts = end.posts - start.posts
+  expect report.starts_with(
+    if posts == 0 { "no batches" } else { "{totals(total - earlier, posts)}, " }
+  )
   expect report.contains("\nslots: {policy.slots}\n")
-  expect report.ends_with("whole run: {Totals { messages: total, batches: end.posts }.text()}")
+  expect report.ends_with("whole run: {totals(total, end.posts)}")
 }
 
 // Relays the messages while the settings change, and checks each period against its own.

@@ -1,14 +1,8 @@
-// Counts how full the batches were, for operators.
+// Counts how full the batches were, and how long their messages waited.
 import ./batches { Threshold }
 
-table Fullness   | label: Str {
-  under_quarter  | "under 25%"
-  quarter        | "25-49%"
-  half           | "50-74%"
-  three_quarters | "75-99%"
-  full           | "100-199%"
-  double         | "200% or more"
-}
+// A batch's size, as a share of the threshold.
+pub type Fullness = under_quarter | quarter | half | three_quarters | full | double
 
 fn fullness(size: Size, threshold: Threshold) -> Fullness {
   claim (result is :full | :double) == (size >= threshold)
@@ -29,10 +23,6 @@ pub fn Totals.plus(self, other: Totals) -> Totals {
   Totals { messages: @messages + other.messages, batches: @batches + other.batches }
 }
 
-pub fn Totals.text(self) -> Text {
-  "{@messages.with_noun("message", "messages")} in {@batches.with_noun("batch", "batches")}"
-}
-
 // How long some messages waited. Their total can outgrow a Duration in a run of a few weeks.
 pub data Waits { total_micros: i128 = 0, longest: Duration = 0s }
 
@@ -40,12 +30,19 @@ pub fn Waits.plus(self, other: Waits) -> Waits {
   Waits { total_micros: @total_micros + other.total_micros, longest: max(@longest, other.longest) }
 }
 
+// Returns the average wait of this many messages, rounded down to a microsecond.
+pub fn Waits.average(self, messages: Int) -> Duration {
+  require messages > 0
+
+  Int(@total_micros / messages) * 1us
+}
+
 pub type Tally {
   pub readonly threshold: Threshold,
   messages: Int = 0,
-  batches: Map<Fullness, Int> = Map.of(Fullness.all, level => (level, 0)),
-  short_of_credit: Int = 0,
-  short_of_messages: Int = 0,
+  pub readonly batches: Map<Fullness, Int> = Map.of(Fullness.all, level => (level, 0)),
+  pub readonly short_of_credit: Int = 0,
+  pub readonly short_of_messages: Int = 0,
 }
   claim every method { @threshold == old @threshold }
 
@@ -88,19 +85,4 @@ pub fn Tally.totals(self) -> Totals {
   claim result.messages == @messages and result.batches == @batches.values().sum()
 
   Totals { messages: @messages, batches: @batches.values().sum() }
-}
-
-pub fn Tally.report(self) -> Text {
-  totals = @totals()
-  if totals.batches == 0 { return "no batches were posted" }
-
-  average = F64(totals.messages) / F64(totals.batches)
-  var lines: List<Text> = [
-    "{totals.text()}, {average.to_fixed(1)} on average",
-    "timed flushes: {@short_of_messages} short of messages, {@short_of_credit} short of credit",
-    "batches by size, as a share of the threshold ({@threshold}):",
-  ]
-
-  for level, count in @batches { lines.push("  {level.label.pad_end(12)} {count}") }
-  lines.join("\n")
 }
