@@ -13,13 +13,14 @@ pub type Period {
   number: Int = 1,
   policy: Policy,
   began_at: MonotonicTime,
-  tally: Tally,
+  tally: Tally = Tally(),
   waits: Waits = Waits {},
   held: Duration = 0s,  // for credit, up to `held_counted_at`
   held_counted_at: MonotonicTime,
   earlier: Totals = Totals {},  // of all the periods before this one
 }
-  claim @tally.threshold == @policy.threshold
+  // All that a period has counted was counted under its own settings.
+  claim every method { @policy == old @policy or @is_empty() }
 
 spec fn Period.is_empty(self) -> Bool {
   @tally.is_empty() and @waits == Waits {} and @held == 0s and @held_counted_at == @began_at
@@ -29,7 +30,7 @@ pub fn Period.first(policy: Policy, now: MonotonicTime) -> Period {
   claim result.policy == policy and result.is_empty() and result.began_at == now
   claim result.number == 1 and result.earlier == Totals {}
 
-  Period { policy, began_at: now, tally: Tally(policy.threshold), held_counted_at: now }
+  Period { policy, began_at: now, held_counted_at: now }
 }
 
 pub fn Period.policy(self) -> Policy {
@@ -46,9 +47,11 @@ pub fn Period.record(edit self, size: Size, credit: Size, waits: Waits) {
   claim @waits.longest == max(old @waits.longest, waits.longest)
   claim identical(self, Period { ..old self, tally: @tally, waits: @waits })
   claim Tally.record.calls.size == 1
-  claim before Tally.record(_, counted, against) { counted == size and against == credit }
+  claim before Tally.record(_, counted, against, threshold) {
+    counted == size and against == credit and threshold == old @policy.threshold
+  }
 
-  @tally.record(size, credit)
+  @tally.record(size, credit, @policy.threshold)
   @waits = @waits.plus(waits)
 }
 

@@ -1,5 +1,5 @@
 // The text of a period's report.
-import ./batches { Policy }
+import ./batches { Policy, Threshold }
 import ./stats { Fullness, Tally, Totals, Waits }
 
 // All that a report shows. The last two fields aren't the period's own.
@@ -35,7 +35,7 @@ fn describe(totals: Totals) -> Text {
 }
 
 // Returns the lines that say how full the batches were.
-fn batch_lines(tally: Tally) -> List<Text> {
+fn batch_lines(tally: Tally, threshold: Threshold) -> List<Text> {
   totals = tally.totals()
   if totals.batches == 0 { return ["no batches were posted"] }
 
@@ -44,7 +44,7 @@ fn batch_lines(tally: Tally) -> List<Text> {
     "{describe(totals)}, {average.to_fixed(1)} on average",
     "timed flushes: {tally.short_of_messages} short of messages, "
       + "{tally.short_of_credit} short of credit",
-    "batches by size, as a share of the threshold ({tally.threshold}):",
+    "batches by size, as a share of the threshold ({threshold}):",
   ]
 
   for level, count in tally.batches { lines.push("  {label(level).pad_end(12)} {count}") }
@@ -52,7 +52,7 @@ fn batch_lines(tally: Tally) -> List<Text> {
 }
 
 pub fn Report.text(self) -> Text {
-  var lines = batch_lines(@tally)
+  var lines = batch_lines(@tally, @policy.threshold)
   lines.push(
     "period {@period}: threshold {@policy.threshold}, max-wait {milliseconds(@policy.max_wait)}, "
       + "lasted {milliseconds(@lasted)}"

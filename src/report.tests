@@ -4,16 +4,16 @@ test "times are rounded to a tenth of a millisecond, and have no commas" {
   expect milliseconds(100_000_000h + 100us) == "360000000000000.1 ms"
 }
 
-expect batch_lines(Tally(threshold: 8)) == ["no batches were posted"]
+expect batch_lines(Tally(), threshold: 8) == ["no batches were posted"]
 
 test "the report gives the sizes, and why batches fell short" {
-  var tally = Tally(threshold: 8)
-  tally.record(8, credit: 8)
-  tally.record(20, credit: 30)
-  tally.record(1, credit: 8)
-  tally.record(7, credit: 7)
-  tally.record(6, credit: 7)
-  expect batch_lines(tally).join("\n") == """
+  var tally = Tally()
+  tally.record(8, credit: 8, threshold: 8)
+  tally.record(20, credit: 30, threshold: 8)
+  tally.record(1, credit: 8, threshold: 8)
+  tally.record(7, credit: 7, threshold: 8)
+  tally.record(6, credit: 7, threshold: 8)
+  expect batch_lines(tally, threshold: 8).join("\n") == """
     42 messages in 5 batches, 8.4 on average
     timed flushes: 1 short of messages, 2 short of credit
     batches by size, as a share of the threshold (8):

@@ -38,13 +38,11 @@ pub fn Waits.average(self, messages: Int) -> Duration {
 }
 
 pub type Tally {
-  pub readonly threshold: Threshold,
   messages: Int = 0,
   pub readonly batches: Map<Fullness, Int> = Map.of(Fullness.all, level => (level, 0)),
   pub readonly short_of_credit: Int = 0,
   pub readonly short_of_messages: Int = 0,
 }
-  claim every method { @threshold == old @threshold }
 
 pub spec fn Tally.is_empty(self) -> Bool {
   @messages == 0
@@ -53,14 +51,14 @@ pub spec fn Tally.is_empty(self) -> Bool {
     and @short_of_messages == 0
 }
 
-pub fn Tally.new(threshold: Threshold) -> Tally {
-  claim result.threshold == threshold and result.is_empty()
+pub fn Tally.new() -> Tally {
+  claim result.is_empty()
 
-  Tally { threshold }
+  Tally {}
 }
 
-// Counts a batch that was posted against this much credit.
-pub fn Tally.record(edit self, size: Size, credit: Size) {
+// Counts a batch that was posted against this much credit, and under this threshold.
+pub fn Tally.record(edit self, size: Size, credit: Size, threshold: Threshold) {
   claim @messages == old @messages + size
   claim @batches.values().sum() == (old @batches).values().sum() + 1
 
@@ -68,15 +66,15 @@ pub fn Tally.record(edit self, size: Size, credit: Size) {
   claim if size <= credit {
     credit_flushes = @short_of_credit - old @short_of_credit
     message_flushes = @short_of_messages - old @short_of_messages
-    credit_flushes == (if credit < @threshold { 1 } else { 0 })
-      and credit_flushes + message_flushes == (if size < @threshold { 1 } else { 0 })
+    credit_flushes == (if credit < threshold { 1 } else { 0 })
+      and credit_flushes + message_flushes == (if size < threshold { 1 } else { 0 })
   }
 
   @messages += size
-  @batches.get_or_insert(fullness(size, @threshold), 0) += 1
-  if credit < @threshold {
+  @batches.get_or_insert(fullness(size, threshold), 0) += 1
+  if credit < threshold {
     @short_of_credit += 1
-  } else if size < @threshold {
+  } else if size < threshold {
     @short_of_messages += 1
   }
 }
