@@ -28,73 +28,67 @@ pub NotRegular is Shown {
   fn text(self) -> LogLine { "{@file}: it isn't a regular file" }
 }
 
-// The settings that a file gives.
-data Given { threshold: Threshold? = none, max_wait: MaxWait? = none, slots: Slots? = none }
+table Name  | word: Str   | bad_value: Mistake {
+  threshold | "threshold" | :bad_threshold
+  max_wait  | "max-wait"  | :bad_wait
+  slots     | "slots"     | :bad_slots
+}
 
-Given is cli.Cli
+// One line's setting, read as if it were an option. The other two fields are none.
+data AsOption { threshold: Threshold?, max_wait: MaxWait?, slots: Slots? }
 
-type Name = threshold | max_wait | slots
+AsOption is cli.Cli
 
-// This uses the options' own parser, so that the two accept just the same values.
-fn parse_as_option(name: Str, value: [u8]) -> Given? {
-  option = "--{name}={try value.utf8()}"
-  cli.parse<Given>(command_name, [option]) catch _ { none }
+// Returns the settings with one of them replaced, or none if the value is wrong. This uses the
+// options' own parser, so that the two accept just the same values.
+fn replaced(policy: Policy, name: Name, value: [u8]) -> Policy? {
+  option = "--{name.word}={try value.utf8()}"
+  given = cli.parse<AsOption>(command_name, [option]) catch _ { return none }
+  Policy {
+    threshold: given.threshold else policy.threshold,
+    max_wait: given.max_wait else policy.max_wait,
+    slots: given.slots else policy.slots,
+  }
 }
 
 const blanks = ascii_set(" \t")
 
-// Takes a line that has no blanks around it, and returns which setting it gives.
-fn Given.add(edit self, line: [u8]) -> Name {
+// The settings as the lines so far leave them, and which line gave each one that the file has.
+type Given { policy: Policy, line_of: Map<Name, Int> = Map() }
+
+// Takes a line that has no blanks around it.
+fn Given.add(edit self, line: [u8], number: Int) {
   if line.ends_with("\r") { fail Mistake.carriage_return }
   gap = line.find_in(blanks) else line.size
-  name = line[..gap]
-  value = line[gap..].trim_chars(blanks)
-  if name == "threshold".bytes {
-    if @threshold is not none { fail Mistake.repeated }
-    @threshold = parse_as_option("threshold", value)?.threshold else fail Mistake.bad_threshold
-    :threshold
-  } else if name == "max-wait".bytes {
-    if @max_wait is not none { fail Mistake.repeated }
-    @max_wait = parse_as_option("max-wait", value)?.max_wait else fail Mistake.bad_wait
-    :max_wait
-  } else if name == "slots".bytes {
-    if @slots is not none { fail Mistake.repeated }
-    @slots = parse_as_option("slots", value)?.slots else fail Mistake.bad_slots
-    :slots
-  } else {
-    fail Mistake.unknown_line
-  }
+  name =
+    Name.all.first_where(known => known.word.bytes == line[..gap]) else fail Mistake.unknown_line
+  if @line_of.has(name) { fail Mistake.repeated }
+  @policy = replaced(@policy, name, line[gap..].trim_chars(blanks)) else fail name.bad_value
+  @line_of[name] = number
 }
 
 fn parse(file: Str, contents: [u8], fallback: Policy) -> Policy {
   claim if succeeds { result.threshold <= result.slots }
 
-  var given = Given {}, line_of = Map<Name, Int>(), number = 0
+  var given = Given { policy: fallback }, number = 0
   for whole_line in contents.split('\n') {
     number += 1
     line = whole_line.trim_chars(blanks)
     if line.is_empty() or line.starts_with("#") { continue }
-    name = given.add(line) catch mistake { fail WrongLine { file, number, mistake } }
-    line_of[name] = number
-  }
-
-  policy = Policy {
-    threshold: given.threshold else fallback.threshold,
-    max_wait: given.max_wait else fallback.max_wait,
-    slots: given.slots else fallback.slots,
+    given.add(line, number) catch mistake { fail WrongLine { file, number, mistake } }
   }
 
   // This comes last, so that a line that's wrong in itself is named in preference.
-  if policy.threshold > policy.slots {
-    if line_of.get(:threshold) is some(at) {
+  if given.policy.threshold > given.policy.slots {
+    if given.line_of.get(:threshold) is some(at) {
       fail WrongLine { file, number: at, mistake: :above_slots }
     }
 
-    at = line_of.get(:slots) else panic("the fallback is valid by itself")
+    at = given.line_of.get(:slots) else panic("the fallback is valid by itself")
     fail WrongLine { file, number: at, mistake: :below_threshold }
   }
 
-  policy
+  given.policy
 }
 
 // Returns the file's settings, and those of `fallback` for any that it omits.
