@@ -5,13 +5,13 @@ pub type MaxWait = Duration where it >= 0s
 pub type Slots = Int where 1 <= it <= 1 << 56  // This is any Size but 0.
 
 // What operators tune.
-pub data Policy { threshold: Threshold, max_wait: MaxWait, slots: Slots }
+pub data Settings { threshold: Threshold, max_wait: MaxWait, slots: Slots }
 
 // The messages that are queued. There's at least one, or there would be no oldest.
 pub data Backlog { size: Size, oldest_wait: Duration } where size >= 1
 
 // Returns how many of the oldest messages to post now, which is 0 to hold them all back.
-pub fn Policy.batch_size(self, backlog: Backlog, credit: Size) -> Size {
+pub fn Settings.batch_size(self, backlog: Backlog, credit: Size) -> Size {
   claim result <= credit and result <= backlog.size
 
   // A small batch is a timed flush.
@@ -29,7 +29,7 @@ pub fn Policy.batch_size(self, backlog: Backlog, credit: Size) -> Size {
 }
 
 // Returns how long it is until the oldest message is overdue, or none if it already is.
-pub fn Policy.time_until_flush(self, backlog: Backlog) -> Duration? {
+pub fn Settings.time_until_flush(self, backlog: Backlog) -> Duration? {
   claim (result is none) == (backlog.oldest_wait >= @max_wait)
   claim if result is some(time) { time > 0s and time == @max_wait - backlog.oldest_wait }
 
@@ -39,7 +39,7 @@ pub fn Policy.time_until_flush(self, backlog: Backlog) -> Duration? {
 // Returns for how much of the last `span` a batch was due but the credit allowed no post, if the
 // credit hasn't changed and no message has left the queue in that time. A threshold's worth has
 // been queued for `full_for`.
-pub fn Policy.time_held(
+pub fn Settings.time_held(
   self,
   oldest_wait: Duration,
   full_for: Duration,

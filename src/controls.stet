@@ -12,23 +12,26 @@ import ./unprinted { AnswerQueue, Unprinted }
 // Reads the settings file again and applies it. Returns what to tell the operator.
 fn reload(options: Options) -> Text {
   // A good reading is applied whole, and a bad one not at all.
-  claim before periods.change(policy) { last Options.read_policy returned read and policy == read }
-  claim after Options.read_policy returned _ { periods.change called }
-  claim options.settings is none or Options.read_policy called
+  claim before periods.change(settings) {
+    last Options.read_settings returned read and settings == read
+  }
+
+  claim after Options.read_settings returned _ { periods.change called }
+  claim options.settings_file is none or Options.read_settings called
 
   // The report of a period that ends is passed on.
   claim every periods.change returned ended {
     if ended is some(report) { result == report }
   }
 
-  if options.settings is none { return "no settings file" }
+  if options.settings_file is none { return "no settings file" }
 
   // The end of the run would otherwise cut the reading short, and that would look like a bad file.
-  policy = tasks.uncanceled(forever, () => options.read_policy()) catch e {
+  settings = tasks.uncanceled(forever, () => options.read_settings()) catch e {
     return error_notice("{e}")
   }
 
-  periods.change(policy) else "settings unchanged"
+  periods.change(settings) else "settings unchanged"
 }
 
 fn answer_signals(options: Options, signals: SignalQueue) {

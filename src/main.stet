@@ -46,7 +46,7 @@ claim before sockets.until_signal(stops, grace, _) {
 }
 
 // The settings are read by the options that were given.
-claim before Options.read_policy(used) {
+claim before Options.read_settings(used) {
   any cli.read<Options> returned options { identical(used, options) }
 }
 
@@ -55,15 +55,17 @@ claim never uses CurrentPeriod.start_next except [periods.change]
 claim never uses Ring.resize except [periods.change]
 claim never uses periods.change except [controls.reload]
 
-claim before Period.first(policy, _) { last Options.read_policy returned read and policy == read }
+claim before Period.first(settings, _) {
+  last Options.read_settings returned read and settings == read
+}
 
 claim before RingBuffer.new(slots) {
-  last Options.read_policy returned read and slots == read.slots
+  last Options.read_settings returned read and slots == read.slots
 }
 
 // The credit can reach each period's threshold.
-claim before Period.first(policy, _) { policy.threshold <= policy.slots }
-claim before CurrentPeriod.start_next(policy, _) { policy.threshold <= policy.slots }
+claim before Period.first(settings, _) { settings.threshold <= settings.slots }
+claim before CurrentPeriod.start_next(settings, _) { settings.threshold <= settings.slots }
 
 fn write_lines(messages: [Message]) {
   claim if succeeds {
@@ -100,7 +102,7 @@ fn relay_inputs(inputs: [Input], notices: Notices) -> u8 {
 fn main() -> u8 {
   options = cli.read<Options>(command_name) catch e { return cli.report(e) }
   notices = Notices()
-  policy = options.read_policy() catch e {
+  settings = options.read_settings() catch e {
     notices.print(error_notice("{e}"))
     return 2
   }
@@ -110,9 +112,9 @@ fn main() -> u8 {
     return 2
   }
 
-  (exit_code, stopped_by) = with Ring = RingBuffer(policy.slots),
+  (exit_code, stopped_by) = with Ring = RingBuffer(settings.slots),
       Outbox = MessageQueue(producers: inputs.size),
-      CurrentPeriod = Period.first(policy, Clock.monotonic()) {
+      CurrentPeriod = Period.first(settings, Clock.monotonic()) {
     // A stop signal ends the reading, and what has been read still goes out.
     controls.run(options, notices, () => relay_inputs(inputs, notices))
   }

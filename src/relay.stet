@@ -12,10 +12,10 @@ import ./wakeups
 fn has_room(producer: Producer) -> Bool {
   claim last Outbox.queued_by(owner) returned count
     and owner == producer
-    and last CurrentPeriod.policy returned in_force
+    and last CurrentPeriod.settings returned in_force
     and result == (count < in_force.slots)
 
-  Outbox.queued_by(producer) < CurrentPeriod.policy().slots
+  Outbox.queued_by(producer) < CurrentPeriod.settings().slots
 }
 
 fn wait_for_room(producer: Producer) {

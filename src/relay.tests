@@ -1,5 +1,5 @@
 import sim
-import ./batches { Policy }
+import ./batches { Settings }
 import ./helpers { expect_fresh_credit_reads, posted_batches }
 import ./outbox { MessageQueue }
 import ./periods { CurrentPeriod, Period }
@@ -23,7 +23,7 @@ port Timeline {
   received(at: MonotonicTime, count: Size)
   freed(at: MonotonicTime, count: Size)
   reported(report: Str)
-  changed(policy: Policy, after: Progress)
+  changed(settings: Settings, after: Progress)
 }
 
 // Notes the time of each post, and passes it on.
@@ -51,7 +51,7 @@ TimedQueue is Outbox {
 }
 
 with Ring = RingBuffer(slots), Outbox = MessageQueue(producers), Delivered = Deliveries {}
-with CurrentPeriod = Period.first(Policy { threshold: 1, max_wait: 1s, slots }, Clock.monotonic())
+with CurrentPeriod = Period.first(Settings { threshold: 1, max_wait: 1s, slots }, Clock.monotonic())
 
 fn numbered(producer: Producer, number: Int) -> Message { [u8(producer), u8(number)] }
 
@@ -66,14 +66,14 @@ fn produce(producer: Producer, pauses: [Duration]) {
 // Runs a producer for each list of pauses, and a consumer that takes `delivery_time` at each
 // wakeup. An operator makes the changes meanwhile.
 fn relay(
-  policy: Policy,
+  settings: Settings,
   pauses: [List<Duration>],
   delivery_time: Duration,
   changes: [Change] = [],
 ) {
   with Ring = TimedRing {},
       Outbox = TimedQueue {},
-      CurrentPeriod = Period.first(policy, Clock.monotonic()) {
+      CurrentPeriod = Period.first(settings, Clock.monotonic()) {
     tasks.cancel_when(
       () => run(
         () => tasks.each_index(pauses.size, producer => produce(producer, pauses[producer])),
@@ -96,7 +96,7 @@ fn relay(
 
 // Returns how long after it was due each batch was posted. A batch is due once there's a threshold
 // of messages with slots for them, or once its first message is overdue and has a slot.
-fn lateness(policy: Policy) -> List<Duration> {
+fn lateness(settings: Settings) -> List<Duration> {
   queued_at = Timeline.queued.calls.map(call => call.args.at)
   freed_at = Timeline.freed.calls.flat_map(call => List.filled(call.args.count, call.args.at))
 
@@ -108,8 +108,8 @@ fn lateness(policy: Policy) -> List<Duration> {
 
   var delays = List<Duration>(), first = 0
   for call in Timeline.posted.calls {
-    flush_at = max(ready_at[first], queued_at[first] + policy.max_wait)
-    due_at = match ready_at.get(first + policy.threshold - 1) {
+    flush_at = max(ready_at[first], queued_at[first] + settings.max_wait)
+    due_at = match ready_at.get(first + settings.threshold - 1) {
       some(full_at) => min(full_at, flush_at)
       none => flush_at
     }
@@ -122,29 +122,29 @@ fn lateness(policy: Policy) -> List<Duration> {
 }
 
 // Returns true if a batch was due at this moment, but the credit allowed no post.
-fn was_held(policy: Policy, moment: MonotonicTime) -> Bool {
+fn was_held(settings: Settings, moment: MonotonicTime) -> Bool {
   posted =
     Timeline.posted.calls.sum(call => if call.args.at <= moment { call.args.size } else { 0 })
   freed = Timeline.freed.calls.sum(call => if call.args.at <= moment { call.args.count } else { 0 })
   queued = Timeline.queued.calls.count(call => call.args.at <= moment) - posted
   credit = slots + freed - posted
-  is_full = queued >= policy.threshold
-  is_overdue = queued > 0 and moment - Timeline.queued.calls[posted].args.at >= policy.max_wait
-  can_post = (is_full and credit >= policy.threshold) or (is_overdue and credit > 0)
+  is_full = queued >= settings.threshold
+  is_overdue = queued > 0 and moment - Timeline.queued.calls[posted].args.at >= settings.max_wait
+  can_post = (is_full and credit >= settings.threshold) or (is_overdue and credit > 0)
   (is_full or is_overdue) and not can_post
 }
 
 // Adds up the stretches between events during which a batch was held.
-fn time_held(policy: Policy) -> Duration {
+fn time_held(settings: Settings) -> Duration {
   var moments =
-    Timeline.queued.calls.flat_map(call => [call.args.at, call.args.at + policy.max_wait])
+    Timeline.queued.calls.flat_map(call => [call.args.at, call.args.at + settings.max_wait])
   moments.append(Timeline.posted.calls.map(call => call.args.at))
   moments.append(Timeline.freed.calls.map(call => call.args.at))
   moments.sort()
 
   var held = 0s
   for at in 1..moments.size {
-    if was_held(policy, moments[at - 1]) { held += moments[at] - moments[at - 1] }
+    if was_held(settings, moments[at - 1]) { held += moments[at] - moments[at - 1] }
   }
 
   held
@@ -183,23 +183,23 @@ fn expect_prompt_deliveries(delivery_time: Duration) {
   }
 }
 
-fn expect_no_early_flush(policy: Policy) {
+fn expect_no_early_flush(settings: Settings) {
   var first = 0
   for call in Timeline.posted.calls {
     waited = call.args.at - Timeline.queued.calls[first].args.at
-    expect call.args.size >= policy.threshold or waited >= policy.max_wait
+    expect call.args.size >= settings.threshold or waited >= settings.max_wait
     first += call.args.size
   }
 }
 
-fn expect_every_rule(policy: Policy, pauses: [List<Duration>]) {
+fn expect_every_rule(settings: Settings, pauses: [List<Duration>]) {
   expect_fresh_credit_reads()
   expect before Ring.post(batch) {
-    batch.size >= policy.threshold
-      or (last Outbox.backlog returned some(backlog) and backlog.oldest_wait >= policy.max_wait)
+    batch.size >= settings.threshold
+      or (last Outbox.backlog returned some(backlog) and backlog.oldest_wait >= settings.max_wait)
   }
 
-  expect_no_early_flush(policy)
+  expect_no_early_flush(settings)
   expect CurrentPeriod.record.calls.map(call => call.args.size)
     == posted_batches().map(batch => batch.size)
 
@@ -213,11 +213,11 @@ fn expect_every_rule(policy: Policy, pauses: [List<Duration>]) {
 }
 
 test "the rules hold in whatever order the tasks run" {
-  policy = Policy { threshold: 3, max_wait: 10ms, slots }
+  settings = Settings { threshold: 3, max_wait: 10ms, slots }
   pauses: List<List<Duration>> = [List.filled(9, 0s), [1ms, 0s, 9ms, 10ms], [10ms, 40ms]]
   delivery_time = each(0s, 10ms)
-  always(is_within_credit, () => simulate(() => relay(policy, pauses, delivery_time)))
-  expect_every_rule(policy, pauses)
+  always(is_within_credit, () => simulate(() => relay(settings, pauses, delivery_time)))
+  expect_every_rule(settings, pauses)
 }
 
 table Pause | time: Duration {
@@ -236,10 +236,10 @@ test "the rules hold for any tuning and timing" (
   delivery: Pause,
   timings: [Pauses; producers],
 ) {
-  policy = Policy { threshold, max_wait: max_wait.time, slots }
+  settings = Settings { threshold, max_wait: max_wait.time, slots }
   pauses = timings.map(own => own.map(pause => pause.time))
-  always(is_within_credit, () => relay(policy, pauses, delivery.time))
-  expect_every_rule(policy, pauses)
+  always(is_within_credit, () => relay(settings, pauses, delivery.time))
+  expect_every_rule(settings, pauses)
 }
 
 test "each batch is posted and delivered at the moment that it's due" (
@@ -249,9 +249,9 @@ test "each batch is posted and delivered at the moment that it's due" (
   timings: [Pauses; producers],
 ) {
   sim.set_max_delay(0ms)
-  policy = Policy { threshold, max_wait: max_wait.time, slots }
-  relay(policy, timings.map(own => own.map(pause => pause.time)), delivery.time)
-  expect lateness(policy) == List.filled(posted_batches().size, 0s)
+  settings = Settings { threshold, max_wait: max_wait.time, slots }
+  relay(settings, timings.map(own => own.map(pause => pause.time)), delivery.time)
+  expect lateness(settings) == List.filled(posted_batches().size, 0s)
   expect_prompt_deliveries(delivery.time)
 }
 
@@ -262,10 +262,10 @@ test "the report's times are those that the test noted for itself" (
   timings: [Pauses; producers],
 ) {
   sim.set_max_delay(0ms)
-  policy = Policy { threshold, max_wait: max_wait.time, slots }
-  relay(policy, timings.map(own => own.map(pause => pause.time)), delivery.time)
+  settings = Settings { threshold, max_wait: max_wait.time, slots }
+  relay(settings, timings.map(own => own.map(pause => pause.time)), delivery.time)
   report = Timeline.reported.calls[0].args.report
-  expect report.contains("\nheld for credit: {milliseconds(time_held(policy).micros())}\n")
+  expect report.contains("\nheld for credit: {milliseconds(time_held(settings).micros())}\n")
 
   posted_at = Timeline.posted.calls.flat_map(call => List.filled(call.args.size, call.args.at))
   waits = List.filled_by(
@@ -286,15 +286,15 @@ type Changes = List<Change> where it.size <= 8
 fn make_changes(changes: [Change]) {
   for change in changes {
     if tasks.sleep(change.after.time) is not :woke { return }
-    policy = Policy {
+    settings = Settings {
       threshold: min(change.threshold, change.slots),
       max_wait: change.max_wait.time,
       slots: change.slots,
     }
 
-    if periods.change(policy) is some(report) {
+    if periods.change(settings) is some(report) {
       Timeline.reported(report)
-      Timeline.changed(policy, progress())
+      Timeline.changed(settings, progress())
     }
   }
 }
@@ -306,45 +306,45 @@ fn progress() -> Progress {
   Progress { queued: Timeline.queued.calls.size, posts: Timeline.posted.calls.size }
 }
 
-// Expects that this stretch went by the policy, and that the report counts just its posts.
-fn expect_period(report: Str, policy: Policy, start: Progress, end: Progress) {
+// Expects that this stretch went by the settings, and that the report counts just its posts.
+fn expect_period(report: Str, settings: Settings, start: Progress, end: Progress) {
   for call in Timeline.queued.calls[start.queued..end.queued] {
-    expect call.args.own_ahead < policy.slots
+    expect call.args.own_ahead < settings.slots
   }
 
   earlier = Timeline.posted.calls[..start.posts].sum(call => call.args.size)
   var total = earlier
   for call in Timeline.posted.calls[start.posts..end.posts] {
     waited = call.args.at - Timeline.queued.calls[total].args.at
-    expect call.args.size >= policy.threshold or waited >= policy.max_wait
+    expect call.args.size >= settings.threshold or waited >= settings.max_wait
     total += call.args.size
-    expect total - call.args.delivered <= policy.slots
+    expect total - call.args.delivered <= settings.slots
   }
 
   posts = end.posts - start.posts
   expect report.starts_with(
     if posts == 0 { "no batches" } else { "{totals(total - earlier, posts)}, " }
   )
-  expect report.contains("\nslots: {policy.slots}\n")
+  expect report.contains("\nslots: {settings.slots}\n")
   expect report.ends_with("whole run: {totals(total, end.posts)}")
 }
 
 // Relays the messages while the settings change, and checks each period against its own.
 fn expect_every_period(pauses: [List<Duration>], delivery_time: Duration, changes: [Change]) {
-  var policy = Policy { threshold: 3, max_wait: 10ms, slots }, start = progress()
-  always(is_within_credit, () => simulate(() => relay(policy, pauses, delivery_time, changes)))
+  var settings = Settings { threshold: 3, max_wait: 10ms, slots }, start = progress()
+  always(is_within_credit, () => simulate(() => relay(settings, pauses, delivery_time, changes)))
   expect_fresh_credit_reads()
   expect Delivered.all() == Outbox.add.calls.map(call => call.args.message)
   expect Delivered.all().size == pauses.sum(own => own.size)
 
   for at, call in Timeline.changed.calls {
-    expect_period(Timeline.reported.calls[at].args.report, policy, start, call.args.after)
-    policy = call.args.policy
+    expect_period(Timeline.reported.calls[at].args.report, settings, start, call.args.after)
+    settings = call.args.settings
     start = call.args.after
   }
 
   last_report = Timeline.reported.calls[Timeline.changed.calls.size].args.report
-  expect_period(last_report, policy, start, progress())
+  expect_period(last_report, settings, start, progress())
 }
 
 test "whenever the settings change, each batch is planned and counted by one period" (
@@ -378,7 +378,7 @@ test "the ring and the shares follow the slots in whatever order the tasks run" 
 test "when the slots are raised, each paused producer reads on, even if nothing is posted" {
   sim.set_max_delay(0ms)
   pauses = List.filled(producers, List.filled(20, 0s))
-  relay(Policy { threshold: 4, max_wait: 1s, slots }, pauses, delivery_time: 1h, [
+  relay(Settings { threshold: 4, max_wait: 1s, slots }, pauses, delivery_time: 1h, [
     Change { after: :short, threshold: 4, max_wait: :long, slots: 6 },
     Change { after: :short, threshold: 1, max_wait: :long, slots: 6 },
   ])
@@ -394,7 +394,7 @@ test "when the slots are raised, each paused producer reads on, even if nothing 
 fn relay_past_lowering() {
   sim.set_max_delay(0ms)
   pauses: List<List<Duration>> = [[0s, 0s, 0s, 0s, 1ms, 0s, 0s, 1s]]
-  relay(Policy { threshold: 4, max_wait: 1s, slots }, pauses, delivery_time: 1h, [
+  relay(Settings { threshold: 4, max_wait: 1s, slots }, pauses, delivery_time: 1h, [
     Change { after: :medium, threshold: 2, max_wait: :long, slots: 2 },
   ])
 }
@@ -416,7 +416,7 @@ test "a flood waits for a slow consumer, and doesn't crowd out a quiet producer"
   pauses: List<List<Duration>> = [List.filled(100, 0s), [1ms, 1ms, 1ms]]
   always(
     () => Outbox.queued_by(0) <= slots,
-    () => relay(Policy { threshold: 2, max_wait: 1h, slots }, pauses, delivery_time: 1s),
+    () => relay(Settings { threshold: 2, max_wait: 1h, slots }, pauses, delivery_time: 1s),
   )
 
   // Only a full ring and the flood's share of the queue were ahead of it.
@@ -425,19 +425,19 @@ test "a flood waits for a slow consumer, and doesn't crowd out a quiet producer"
 
 test "a producer stays within its share, however long the consumer stalls" {
   pauses: List<List<Duration>> = [List.filled(20, 0s)]
-  policy = Policy { threshold: 2, max_wait: 1s, slots }
-  always(() => Outbox.queued_by(0) <= slots, () => relay(policy, pauses, delivery_time: 1000h))
-  expect_every_rule(policy, pauses)
+  settings = Settings { threshold: 2, max_wait: 1s, slots }
+  always(() => Outbox.queued_by(0) <= slots, () => relay(settings, pauses, delivery_time: 1000h))
+  expect_every_rule(settings, pauses)
 }
 
 test "whenever the producers are stopped, all that they queued is delivered" {
-  policy = Policy { threshold: 3, max_wait: 10ms, slots }
+  settings = Settings { threshold: 3, max_wait: 10ms, slots }
   pauses: List<List<Duration>> = [List.filled(12, 0s), List.filled(5, 7ms)]
   always(is_within_credit, () => simulate(() => {
-    tasks.limit_waits(1ms * Sim.below(60), () => relay(policy, pauses, delivery_time: 10ms))
+    tasks.limit_waits(1ms * Sim.below(60), () => relay(settings, pauses, delivery_time: 10ms))
   }))
 
-  expect_every_rule(policy, pauses)
+  expect_every_rule(settings, pauses)
 }
 
 type Unplugged {}
@@ -449,7 +449,7 @@ test "a failed delivery stops the producers and the sender" {
 
 test "a producer that never has to wait still gives the other tasks their turns" {
   flood = 100_000
-  _ = periods.change(Policy { threshold: 1, max_wait: 1s, slots: flood + 1 })
+  _ = periods.change(Settings { threshold: 1, max_wait: 1s, slots: flood + 1 })
   _ = tasks.all(
     () => for _ in 0..flood { queue(0, []) },
     () => {

@@ -1,11 +1,11 @@
 // The text of a period's report.
-import ./batches { Policy, Threshold }
+import ./batches { Settings, Threshold }
 import ./stats { Fullness, Tally, Totals, Waits }
 
 // All that a report shows. The last two fields aren't the period's own.
 pub data Report {
   period: Int,
-  policy: Policy,
+  settings: Settings,
   lasted: Duration,
   tally: Tally,
   waits: Waits,
@@ -52,12 +52,12 @@ fn batch_lines(tally: Tally, threshold: Threshold) -> List<Text> {
 }
 
 pub fn Report.text(self) -> Text {
-  var lines = batch_lines(@tally, @policy.threshold)
+  var lines = batch_lines(@tally, @settings.threshold)
   lines.push(
-    "period {@period}: threshold {@policy.threshold}, max-wait {milliseconds(@policy.max_wait)}, "
+    "period {@period}: threshold {@settings.threshold}, max-wait {milliseconds(@settings.max_wait)}, "
       + "lasted {milliseconds(@lasted)}"
   )
-  lines.push("slots: {@policy.slots}")
+  lines.push("slots: {@settings.slots}")
 
   messages = @tally.totals().messages
   if messages > 0 {

@@ -1,7 +1,7 @@
 // Moves batches from the outbox to the ring. A change of settings can take credit back, so no
 // other task runs between a round's credit read and its post.
 import tasks
-import ./batches { Policy }
+import ./batches { Settings }
 import ./outbox { Outbox }
 import ./periods { CurrentPeriod }
 import ./ring { Ring }
@@ -13,7 +13,7 @@ type Round =
   | finished
 
 // Reads the credit, and posts one batch if one is ready.
-fn run_round(policy: Policy) -> Round {
+fn run_round(settings: Settings) -> Round {
   // Each post has a credit read of its own, and stays within it.
   claim before Ring.post(batch) {
     Ring.post never called and last Ring.credit returned credit and batch.size <= credit
@@ -21,10 +21,10 @@ fn run_round(policy: Policy) -> Round {
 
   // A small batch is a timed flush, and no batch is empty.
   claim before Ring.post(batch) {
-    batch.size >= policy.threshold
+    batch.size >= settings.threshold
       or (batch.size > 0
         and last Outbox.backlog returned some(backlog)
-        and backlog.oldest_wait >= policy.max_wait)
+        and backlog.oldest_wait >= settings.max_wait)
   }
 
   // Waits are measured up to a time that this round read from the clock.
@@ -40,8 +40,8 @@ fn run_round(policy: Policy) -> Round {
     last Ring.credit returned credit
       and last Outbox.backlog returned queued
       and if queued is some(backlog) {
-        min(backlog.size, credit) < policy.threshold
-          and (credit == 0 or backlog.oldest_wait < policy.max_wait)
+        min(backlog.size, credit) < settings.threshold
+          and (credit == 0 or backlog.oldest_wait < settings.max_wait)
       }
   }
 
@@ -70,8 +70,8 @@ fn run_round(policy: Policy) -> Round {
   // It's idle until just when the oldest message is overdue. Otherwise only news can help.
   claim if result is :idle(at_most) {
     last Outbox.backlog returned queued
-      and if queued is some(backlog) and backlog.oldest_wait < policy.max_wait {
-        at_most == policy.max_wait - backlog.oldest_wait
+      and if queued is some(backlog) and backlog.oldest_wait < settings.max_wait {
+        at_most == settings.max_wait - backlog.oldest_wait
       } else {
         at_most == forever
       }
@@ -96,10 +96,12 @@ fn run_round(policy: Policy) -> Round {
       return if Outbox.is_closed() { :finished } else { :idle(forever) }
     }
 
-    size = policy.batch_size(backlog, credit)
+    size = settings.batch_size(backlog, credit)
 
     // A message that's already overdue is only waiting for credit, and a grant wakes the sender.
-    if size == 0 { return :idle(policy.time_until_flush(backlog) else forever) }
+    if size == 0 {
+      return :idle(settings.time_until_flush(backlog) else forever)
+    }
 
     // The consumer's turn should come before those of the producers that this batch makes room for.
     // Otherwise they'd refill the queue first, and even an instant consumer would seem to hold it
@@ -121,11 +123,11 @@ pub fn run() {
 
   // Each round goes by the settings that are in force as it starts.
   claim before run_round(used) {
-    last CurrentPeriod.policy returned in_force and used == in_force
+    last CurrentPeriod.settings returned in_force and used == in_force
   }
 
   claim before run_round {
-    after run_round returned _ { CurrentPeriod.policy called }
+    after run_round returned _ { CurrentPeriod.settings called }
   }
 
   // The ring is closed once the last message has been posted, and no sooner.
@@ -134,7 +136,7 @@ pub fn run() {
 
   loop {
     // The period can't end between planning a batch by its settings and counting that batch.
-    match without_waiting(() => run_round(CurrentPeriod.policy())) {
+    match without_waiting(() => run_round(CurrentPeriod.settings())) {
       :posted => {}
       // A round never waits, so no wake can be missed between it and this wait.
       :idle(at_most) => _ = wakeups.sender.wait(at_most)

@@ -5,11 +5,11 @@ import ./outbox { MessageQueue }
 import ./periods { Period }
 import ./ring { RingBuffer }
 
-const policy = Policy { threshold: 3, max_wait: 100ms, slots: 5 }
+const settings = Settings { threshold: 3, max_wait: 100ms, slots: 5 }
 
-with Ring = RingBuffer(policy.slots),
+with Ring = RingBuffer(settings.slots),
   Outbox = MessageQueue(producers: 1),
-  CurrentPeriod = Period.first(policy, Clock.monotonic())
+  CurrentPeriod = Period.first(settings, Clock.monotonic())
 
 fn beside_sender(scene: fn()) {
   sim.set_max_delay(0ms)
@@ -142,12 +142,12 @@ test "a stall that spans a change is divided between the periods" {
     add("a b c d e f g h")
     expect held_after(30ms) == "30.0 ms"
     _ = tasks.sleep(10ms)
-    ended = periods.change(Policy { threshold: 2, max_wait: 1h, slots: 5 })
+    ended = periods.change(Settings { threshold: 2, max_wait: 1h, slots: 5 })
     expect ended is some(report) and report.contains("held for credit: 40.0 ms")
     expect held_after(25ms) == "25.0 ms"
 
     // Now nothing is due, so nothing is held.
-    _ = periods.change(Policy { threshold: 4, max_wait: 1h, slots: 5 })
+    _ = periods.change(Settings { threshold: 4, max_wait: 1h, slots: 5 })
     expect held_after(1s) == "0.0 ms"
   })
 }
@@ -156,7 +156,7 @@ test "more slots end a stall at once, and the stall counts in the period that ha
   beside_sender(() => {
     add("a b c d e f g h i")
     expect posts_after(40ms) == "a b c d e"
-    ended = periods.change(Policy { ..policy, slots: 9 })
+    ended = periods.change(Settings { ..settings, slots: 9 })
     expect ended is some(report) and report.contains("held for credit: 40.0 ms")
     expect posts_after(1ms) == "a b c d e | f g h i" and held_after(1s) == "0.0 ms"
   })
@@ -166,7 +166,7 @@ test "after the slots are lowered, even an overdue message is held until the rin
   beside_sender(() => {
     add("a b c d")
     expect posts_after(1ms) == "a b c d"
-    _ = periods.change(Policy { threshold: 2, max_wait: 0s, slots: 2 })
+    _ = periods.change(Settings { threshold: 2, max_wait: 0s, slots: 2 })
     add("e f g")
     expect held_after(1s) == "1000.0 ms"
     free_slots(2)

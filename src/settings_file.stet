@@ -2,7 +2,7 @@
 import cli
 import io
 import system
-import ./batches { MaxWait, Policy, Slots, Threshold }
+import ./batches { MaxWait, Settings, Slots, Threshold }
 import ./notices { command_name }
 
 table Mistake     | message: LogLine {
@@ -41,20 +41,20 @@ AsOption is cli.Cli
 
 // Returns the settings with one of them replaced, or none if the value is wrong. This uses the
 // options' own parser, so that the two accept just the same values.
-fn replaced(policy: Policy, name: Name, value: [u8]) -> Policy? {
+fn replaced(settings: Settings, name: Name, value: [u8]) -> Settings? {
   option = "--{name.word}={try value.utf8()}"
   given = cli.parse<AsOption>(command_name, [option]) catch _ { return none }
-  Policy {
-    threshold: given.threshold else policy.threshold,
-    max_wait: given.max_wait else policy.max_wait,
-    slots: given.slots else policy.slots,
+  Settings {
+    threshold: given.threshold else settings.threshold,
+    max_wait: given.max_wait else settings.max_wait,
+    slots: given.slots else settings.slots,
   }
 }
 
 const blanks = ascii_set(" \t")
 
 // The settings as the lines so far leave them, and which line gave each one that the file has.
-type Given { policy: Policy, line_of: Map<Name, Int> = Map() }
+type Given { settings: Settings, line_of: Map<Name, Int> = Map() }
 
 // Takes a line that has no blanks around it.
 fn Given.add(edit self, line: [u8], number: Int) {
@@ -63,14 +63,14 @@ fn Given.add(edit self, line: [u8], number: Int) {
   name =
     Name.all.first_where(known => known.word.bytes == line[..gap]) else fail Mistake.unknown_line
   if @line_of.has(name) { fail Mistake.repeated }
-  @policy = replaced(@policy, name, line[gap..].trim_chars(blanks)) else fail name.bad_value
+  @settings = replaced(@settings, name, line[gap..].trim_chars(blanks)) else fail name.bad_value
   @line_of[name] = number
 }
 
-fn parse(file: Str, contents: [u8], fallback: Policy) -> Policy {
+fn parse(file: Str, contents: [u8], fallback: Settings) -> Settings {
   claim if succeeds { result.threshold <= result.slots }
 
-  var given = Given { policy: fallback }, number = 0
+  var given = Given { settings: fallback }, number = 0
   for whole_line in contents.split('\n') {
     number += 1
     line = whole_line.trim_chars(blanks)
@@ -79,7 +79,7 @@ fn parse(file: Str, contents: [u8], fallback: Policy) -> Policy {
   }
 
   // This comes last, so that a line that's wrong in itself is named in preference.
-  if given.policy.threshold > given.policy.slots {
+  if given.settings.threshold > given.settings.slots {
     if given.line_of.get(:threshold) is some(at) {
       fail WrongLine { file, number: at, mistake: :above_slots }
     }
@@ -88,11 +88,11 @@ fn parse(file: Str, contents: [u8], fallback: Policy) -> Policy {
     fail WrongLine { file, number: at, mistake: :below_threshold }
   }
 
-  given.policy
+  given.settings
 }
 
 // Returns the file's settings, and those of `fallback` for any that it omits.
-pub fn read(path: Path, fallback: Policy) -> Policy {
+pub fn read(path: Path, fallback: Settings) -> Settings {
   proved require fallback.threshold <= fallback.slots
   claim if succeeds { result.threshold <= result.slots }
 

@@ -1,24 +1,24 @@
-const fallback = Policy { threshold: 32, max_wait: 100ms, slots: 64 }
+const fallback = Settings { threshold: 32, max_wait: 100ms, slots: 64 }
 
-fn parsed(contents: [u8]) -> Policy { parse("tune.conf", contents, fallback) }
+fn parsed(contents: [u8]) -> Settings { parse("tune.conf", contents, fallback) }
 
 test "a setting that's omitted keeps its fallback" {
   expect parsed("") == fallback
-  expect parsed("threshold 64\n") == Policy { ..fallback, threshold: 64 }
-  expect parsed("slots 32") == Policy { ..fallback, slots: 32 }
-  expect parsed("max-wait 0s") == Policy { ..fallback, max_wait: 0s }
-  expect parsed("max-wait 1h\nthreshold 1\n") == Policy { threshold: 1, max_wait: 1h, slots: 64 }
+  expect parsed("threshold 64\n") == Settings { ..fallback, threshold: 64 }
+  expect parsed("slots 32") == Settings { ..fallback, slots: 32 }
+  expect parsed("max-wait 0s") == Settings { ..fallback, max_wait: 0s }
+  expect parsed("max-wait 1h\nthreshold 1\n") == Settings { threshold: 1, max_wait: 1h, slots: 64 }
 }
 
 test "blanks and comments are ignored" {
   expect parsed(" \t\n\t# max-wait 0s\n\n \tthreshold \t 4\t \n#")
-    == Policy { ..fallback, threshold: 4 }
+    == Settings { ..fallback, threshold: 4 }
   expect parsed(['#', 0xff, 0, '\r', '\n']) == fallback
 }
 
 test "values are written as the options' are" {
   expect parsed("threshold +04\nmax-wait 1min 30s")
-    == Policy { threshold: 4, max_wait: 90s, slots: 64 }
+    == Settings { threshold: 4, max_wait: 90s, slots: 64 }
 }
 
 test "the slots are written and limited as --slots is" {
@@ -30,7 +30,7 @@ test "the slots are written and limited as --slots is" {
 test "the threshold is checked against the same file's slots, in either order" {
   size = each(1, 1000)
   contents = each("threshold {size}\nslots {size}", "slots {size}\nthreshold {size}")
-  expect parsed(contents) == Policy { ..fallback, threshold: size, slots: size }
+  expect parsed(contents) == Settings { ..fallback, threshold: size, slots: size }
 }
 
 table BadFile     | contents: Str                          | number: Int | mistake: Mistake {
@@ -76,10 +76,10 @@ test "any bytes as a value give valid settings, or an error on one of their line
   value: List<u8>,
 ) {
   contents = concat([each("threshold ", "max-wait ", "slots "), value])
-  policy = parsed(contents) catch e {
+  settings = parsed(contents) catch e {
     expect 1 <= e.number <= contents.split('\n').count()
     return
   }
 
-  expect policy.threshold <= policy.slots
+  expect settings.threshold <= settings.slots
 }
