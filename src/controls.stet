@@ -7,9 +7,9 @@ import ./notices { Notices, error_notice }
 import ./options { Options }
 import ./periods
 import ./side_task
-import ./unprinted { AnswerQueue, Unprinted }
+import ./unprinted { NoticeQueue, Unprinted }
 
-// Reads the settings file again and applies it. Returns what to tell the operator.
+// Reads the settings file again and applies it. Returns the notice for the operator.
 fn reload(options: Options) -> Text {
   // A good reading is applied whole, and a bad one not at all.
   claim before periods.change(settings) {
@@ -34,7 +34,7 @@ fn reload(options: Options) -> Text {
   periods.change(settings) else "settings unchanged"
 }
 
-fn answer_signals(options: Options, signals: SignalQueue) {
+fn handle_signals(options: Options, signals: SignalQueue) {
   while signals.next() is some(signal) {
     if signal is :usr2 {
       unprinted.queue(:lasting(reload(options)))
@@ -44,9 +44,9 @@ fn answer_signals(options: Options, signals: SignalQueue) {
   }
 }
 
-// Answers SIGUSR1 and SIGUSR2 until `work` returns, and then queues the last period's report.
-fn answer_during<R: Owned>(work: fn() -> R, options: Options, signals: SignalQueue) -> R {
-  outcome = side_task.run_during(work, () => answer_signals(options, signals))
+// Handles SIGUSR1 and SIGUSR2 until `work` returns, and then queues the last period's report.
+fn handle_during<R: Owned>(work: fn() -> R, options: Options, signals: SignalQueue) -> R {
+  outcome = side_task.run_during(work, () => handle_signals(options, signals))
   unprinted.queue(:lasting(periods.report_so_far()))
   outcome
 }
@@ -62,12 +62,12 @@ fn with_signals_caught<R: Owned>(work: fn(SignalQueue) -> R) -> (R, unix.SignalK
 // Runs `work`, and returns its result and any stop signal, which cancels `work` and nothing else.
 // It reloads at each SIGUSR2, and prints the report at each SIGUSR1 and at the end.
 pub fn run<R: Owned>(options: Options, notices: Notices, work: fn() -> R) -> (R, unix.SignalKind?) {
-  with Unprinted = AnswerQueue() {
+  with Unprinted = NoticeQueue() {
     // The signals stay caught until the last report has been printed.
     with_signals_caught(signals => {
       unprinted.with_printer(
         text => notices.print(text),
-        () => answer_during(work, options, signals),
+        () => handle_during(work, options, signals),
       )
     })
   }

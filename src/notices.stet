@@ -1,4 +1,5 @@
-// Prints reports and errors to standard error, without disturbing the messages.
+// A notice is any text for standard error, such as a report or an error. This prints notices
+// without disturbing the messages.
 import exec
 import io
 import net

@@ -7,9 +7,10 @@ table Written | role: LogLine {
   errors      | "standard error"
 }
 
-pub type InputIsOutput { name: Text, stream: Written }
+// An input leads to a file or a pipe that the command writes to.
+pub type WouldReadBack { name: Text, stream: Written }
 
-pub InputIsOutput is Shown {
+pub WouldReadBack is Shown {
   fn text(self) -> LogLine { "the input {@name} is also {@stream.role}" }
 }
 
@@ -48,7 +49,7 @@ pub fn inputs_to_read(named: [Path?]) -> List<Input> {
         // The shell has just emptied it, as in `*.log > merged.log`.
         if stat.kind is :file and stat.size == 0 { continue }
         stream = if reads_back(stat, output) { Written.output } else { :errors }
-        fail InputIsOutput { name: path?.display() else "-", stream }
+        fail WouldReadBack { name: path?.display() else "-", stream }
       }
 
       if is_stream(stat) and not streams.add((stat.device, stat.inode)) { continue }

@@ -5,9 +5,9 @@ port Printed {
   line(text: Str)
 }
 
-with Unprinted = AnswerQueue()
+with Unprinted = NoticeQueue()
 
-// Runs the scene beside a printer that takes an hour for each answer, and returns what it printed.
+// Runs the scene beside a printer that takes an hour for each notice, and returns what it printed.
 fn printed_slowly(scene: fn()) -> List<Text> {
   with_printer(text => {
     _ = tasks.sleep(1h)
@@ -31,7 +31,7 @@ test "a stalled printer holds nothing up, and only an outdated report is replace
   expect printed == ["a", "c", "d", "d", "5000", "e"]
 }
 
-test "once the queue is full, the next answer waits for room and none is lost" {
+test "once the queue is full, the next notice waits for room and none is lost" {
   sim.set_max_delay(0ms)
   printed = printed_slowly(
     () => for number in 0..1100 {

@@ -4,7 +4,7 @@ import tasks
 
 pub const sender = tasks.Notify.new()
 pub const consumer = tasks.Notify.new()
-pub const answers = tasks.Notify.new()
+pub const notices = tasks.Notify.new()
 pub const side_task = tasks.Notify.new()
 const producers = tasks.Notify.new()
 
