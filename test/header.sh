@@ -1,6 +1,6 @@
 #!/bin/sh
 # Gives the built program, $PROGRAM, a file on standard input after the shell has read its header.
-set -eu
+. "$(dirname "$0")/helpers.sh"
 
 # Empties the file once the first message is out. The consumer is stalled until then.
 expect_shorter() {
@@ -29,9 +29,7 @@ mkfifo stalled
 { read -r header; exec "$PROGRAM"; } < f > stalled 2> err &
 pid=$!
 { read -r first; kill -TERM $pid; sleep 0.5; echo "$first"; cat; } < stalled > out
-code=0
-wait $pid || code=$?
-[ $code = 143 ]
+expect_exit 143
 count=$(wc -l < out)
 [ "$count" -lt 999999 ]
 seq 2 $((count + 1)) | cmp - out

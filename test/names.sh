@@ -1,6 +1,6 @@
 #!/bin/sh
 # Gives the built program, $PROGRAM, one pipe or file under several names.
-set -eu
+. "$(dirname "$0")/helpers.sh"
 
 # This is larger than a pipe, and takes many reads.
 seq 200000 > lines

@@ -1,11 +1,9 @@
 #!/bin/sh
 # Checks that what the built program, $PROGRAM, says on standard error doesn't disturb its messages.
-set -eu
-trap 'kill -KILL $pid 2> /dev/null || true' EXIT
+. "$(dirname "$0")/helpers.sh"
 
-# Each line is larger than a pipe, which may grow to 1 MiB, so the consumer is nearly always in the
-# middle of one.
-{ head -c 1100000 /dev/zero | tr '\0' x; echo; } > line
+# The consumer is nearly always in the middle of one of these lines.
+wide_line 1100000 > line
 for _ in $(seq 40); do cat line; done > wide
 mkfifo both
 
@@ -20,10 +18,8 @@ expect_whole_messages() {
   eval "$1"
   sleep 0.3
   cat <&3 >> out
-  code=0
-  wait $pid || code=$?
-  [ $code = "$2" ]
-  grep xx out | uniq | cmp - line || { echo "a message was torn after '$1'"; exit 1; }
+  expect_exit "$2"
+  grep xx out | uniq | cmp - line || fail "a message was torn after '$1'"
   [ "$(grep -c -- "$3" out)" = "$4" ]
 }
 
@@ -32,15 +28,7 @@ expect_whole_messages 'kill -TERM $pid; sleep 0.3; kill -USR1 $pid' 143 '^timed 
 expect_whole_messages 'kill -USR2 $pid' 0 '^no settings file$' 1
 expect_whole_messages ': > input' 1 '^credit-ring: "input": ' 1
 
-# Waits up to 20 seconds for the output to end with this line.
-wait_for_output() {
-  for _ in $(seq 200); do
-    if [ "$(tail -n 1 out)" = "$1" ]; then return; fi
-    sleep 0.1
-  done
-  echo "the message '$1' was held back"
-  exit 1
-}
+output_ends_with() { [ "$(tail -n 1 out)" = "$1" ]; }
 
 # Starts a run whose standard error is full, and runs a command once a message has come through.
 # Messages have to flow while nobody reads the notices, and those have to come once somebody does.
@@ -53,16 +41,14 @@ expect_flow() {
   pid=$!
   exec 4> live
   echo before >&4
-  wait_for_output before
+  eventually output_ends_with before
   eval "$1"
   sleep 0.3
   echo after >&4
-  wait_for_output after
+  eventually output_ends_with after
   exec 4>&-
   cat <&3 > err
-  code=0
-  wait $pid || code=$?
-  [ $code = "$2" ]
+  expect_exit "$2"
   [ "$(grep -c -- "$3" err)" = "$4" ]
 }
 
@@ -82,15 +68,20 @@ exec 4> live
 kill -USR1 $pid
 sleep 0.3
 for threshold in 4 3 2; do
-  echo "threshold $threshold" > new
-  mv new tune.conf
-  kill -USR2 $pid
+  retune "threshold $threshold"
   sleep 0.3
   seq -f "$threshold.%.0f" $threshold >&4
-  wait_for_output $threshold.$threshold
+  eventually output_ends_with $threshold.$threshold
 done
 exec 4>&-
 cat <&3 > err
-wait $pid
-[ "$(grep -o '^period .: threshold .' err | uniq | tr -cd '0-9')" = 11243342 ]
-trap - EXIT
+expect_exit 0
+
+# Period 1 is reported twice, for SIGUSR1 and at its end, which uniq makes one.
+grep -o '^period .: threshold .' err | uniq > periods
+cmp - periods <<END
+period 1: threshold 1
+period 2: threshold 4
+period 3: threshold 3
+period 4: threshold 2
+END

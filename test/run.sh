@@ -1,6 +1,6 @@
 #!/bin/sh
 # Runs the built program, $PROGRAM, on large inputs and real pipes. It starts in an empty folder.
-set -eu
+. "$(dirname "$0")/helpers.sh"
 
 # Three million messages arrive once each and in order, though the consumer stalls at first.
 for name in a b c; do seq -f "$name%.0f" 1000000 > "$name"; done
@@ -37,31 +37,20 @@ if [ -c /dev/full ]; then
   grep -q '^credit-ring: messages were lost: ' err
 fi
 
-# Waits up to 20 seconds for a file to have a line.
-wait_for_line() {
-  for _ in $(seq 200); do
-    if grep -qx -- "$2" "$1"; then return; fi
-    sleep 0.1
-  done
-  echo "expected the line '$2' in $1, but got: $(cat "$1")"
-  exit 1
-}
-
 # Named pipes that nobody has opened yet don't hold up another one, or its flush.
 idle=$(seq -f 'idle%.0f' 100)
 mkfifo $idle silent live
 "$PROGRAM" $idle silent live > out 2> err &
 pid=$!
-trap 'kill -KILL $pid 2> /dev/null || true' EXIT
 exec 3<> live  # This doesn't block if the program never opens the pipe.
 echo first >&3
-wait_for_line out first
+eventually grep -qx first out
 kill -USR1 $pid
-wait_for_line err '1 message in 1 batch, 1.0 on average'
+eventually grep -qx '1 message in 1 batch, 1.0 on average' err
 echo second > silent
 for name in $idle; do : > "$name"; done
 exec 3>&-
-wait $pid
+expect_exit 0
 printf 'first\nsecond\n' | cmp - out
 
 # Stops the program while its consumer is stalled. What it had read must come out, with no gap.
@@ -73,9 +62,7 @@ expect_clean_stop() {
   kill -TERM $pid
   sleep 0.5
   { echo "$first"; cat <&3; } > out
-  code=0
-  wait $pid || code=$?
-  [ $code = 143 ]
+  expect_exit 143
   count=$(wc -l < out)
   [ "$count" -lt 1000000 ]
   head -n "$count" a | cmp - out
@@ -87,4 +74,3 @@ expect_clean_stop a
 cat a > live &
 expect_clean_stop live
 wait
-trap - EXIT

@@ -1,18 +1,6 @@
 #!/bin/sh
 # Changes the settings of the built program, $PROGRAM, with real files, pipes and signals.
-set -eu
-pid=
-trap 'kill -KILL $pid 2> /dev/null || true' EXIT
-
-# Waits up to 20 seconds for a file to have a line that matches.
-wait_for_line() {
-  for _ in $(seq 200); do
-    if grep -q -- "$2" "$1"; then return; fi
-    sleep 0.1
-  done
-  echo "expected '$2' in $1, but got: $(tail -n 20 "$1")"
-  exit 1
-}
+. "$(dirname "$0")/helpers.sh"
 
 # Only a regular file will do, and nothing else is waited for.
 mkfifo pipe live
@@ -20,7 +8,8 @@ mkdir folder
 for name in pipe folder /dev/null; do
   code=0
   echo a | timeout 20 "$PROGRAM" -c $name > out 2> err || code=$?
-  [ $code = 2 ] && [ ! -s out ] && grep -q "\"$name\": it isn't a regular file" err || exit 1
+  [ $code = 2 ] && [ ! -s out ] && grep -q "\"$name\": it isn't a regular file" err ||
+    fail "$name wasn't refused: $(cat err)"
 done
 
 # Each reading finds the file by its name, however it was replaced.
@@ -29,9 +18,10 @@ echo 'threshold 2' > tune.conf
 pid=$!
 exec 3> live
 
+# Has the run read its settings, and waits for a notice that matches.
 expect_reading() {
   kill -USR2 $pid
-  wait_for_line err "$1"
+  eventually grep -q -- "$1" err
 }
 
 echo 'threshold 3' > new
@@ -48,7 +38,7 @@ for threshold in 4 5; do
 done
 echo last >&3
 exec 3>&-
-wait $pid
+expect_exit 0
 grep -q '^period 4: threshold 5,' err
 [ "$(cat out)" = last ]
 
@@ -60,17 +50,14 @@ seq 20000 > lines
 pid=$!
 exec 3> live
 for threshold in $(seq 100); do
-  { echo "threshold $threshold"; echo "slots $((threshold + threshold % 3 * 500))"; } > new
-  mv new tune.conf
-  kill -USR2 $pid
+  retune "threshold $threshold" "slots $((threshold + threshold % 3 * 500))"
   cat lines >&3
 done
 exec 3>&-
-wait $pid
+expect_exit 0
 for _ in $(seq 100); do cat lines; done | cmp - out
 [ "$(grep -c '^period ' err)" -gt 10 ]
 tr -d , < err | awk '
   /^[0-9]+ messages? in / { messages += $1; batches += $4 }
   /^whole run: / && ($3 != messages || $6 != batches) { is_wrong = 1 }
   END { exit is_wrong || messages != 2000000 }'
-trap - EXIT
