@@ -3,6 +3,7 @@
 messages are its lines from where it stood to where it ended, or some of them and an error."""
 import itertools
 import os
+import re
 import subprocess
 
 PROGRAM = os.environ["PROGRAM"]
@@ -42,7 +43,7 @@ def check(name, flags, offset, change):
     output, expected = first + rest, as_messages(CONTENTS[offset:])
     case = f"{name}, flags {flags}, offset {offset}, change '{change}': {errors[:80]}"
     if size < len(CONTENTS):
-        assert run.returncode == 1 and b"the file got shorter" in errors, case
+        assert run.returncode == 1 and re.match(rb"credit-ring: .*: the file got shorter", errors), case
         assert expected.startswith(output) and output.endswith(b"\n"), case
     else:
         assert run.returncode == 0 and output == expected, case
@@ -58,6 +59,14 @@ for change in CHANGES:
         [os.O_RDONLY, os.O_RDWR, os.O_RDWR | os.O_APPEND], [0, 1, 3, 4096, 100001]
     ):
         check("-", flags, offset, change)
+
+# Piping the messages back into the file adds one copy of them. The limit ends a run that doesn't.
+with open("f", "wb") as file:
+    file.write(CONTENTS)
+subprocess.run('ulimit -f 40000; { read -r header; "$PROGRAM" 2> err; } < f | cat >> f',
+               shell=True, check=True, timeout=30)
+with open("f", "rb") as file:
+    assert file.read() == CONTENTS + as_messages(CONTENTS.partition(b"\n")[2])
 
 
 def expect_rest(path, flags, offset):

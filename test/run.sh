@@ -53,10 +53,9 @@ exec 3>&-
 expect_exit 0
 printf 'first\nsecond\n' | cmp - out
 
-# Stops the program while its consumer is stalled. What it had read must come out, with no gap.
+# Stops the background run while its consumer is stalled. What it had read of ./a must come out,
+# with no gap and no part of a line.
 expect_clean_stop() {
-  "$PROGRAM" "$1" > stalled 2> err &
-  pid=$!
   exec 3< stalled
   read -r first <&3
   kill -TERM $pid
@@ -70,7 +69,18 @@ expect_clean_stop() {
 }
 
 mkfifo stalled
-expect_clean_stop a
+"$PROGRAM" a > stalled 2> err &
+pid=$!
+expect_clean_stop
+
 cat a > live &
-expect_clean_stop live
+"$PROGRAM" live > stalled 2> err &
+pid=$!
+expect_clean_stop
+
+# The shell has read the header of this file on standard input.
+{ echo header; cat a; } > headed
+{ read -r header; exec "$PROGRAM"; } < headed > stalled 2> err &
+pid=$!
+expect_clean_stop
 wait
