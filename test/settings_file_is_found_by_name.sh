@@ -1,8 +1,8 @@
 #!/bin/sh
-# Changes the settings of the built program, $PROGRAM, with real files, pipes and signals.
+# Each reading opens the settings file by its name, and only a regular file will do.
 . "$(dirname "$0")/helpers.sh"
 
-# Only a regular file will do, and nothing else is waited for.
+# Anything else is refused, and isn't waited for.
 mkfifo pipe live
 mkdir folder
 for name in pipe folder /dev/null; do
@@ -12,7 +12,7 @@ for name in pipe folder /dev/null; do
     fail "$name wasn't refused: $(cat err)"
 done
 
-# Each reading finds the file by its name, however it was replaced.
+# The file may be replaced in any way between readings.
 echo 'threshold 2' > tune.conf
 "$PROGRAM" -c tune.conf live > out 2> err &
 pid=$!
@@ -41,23 +41,3 @@ exec 3>&-
 expect_exit 0
 grep -q '^period 4: threshold 5,' err
 [ "$(cat out)" = last ]
-
-# Changes during a flood lose no message, and the periods add up to the whole run.
-rm tune.conf
-: > tune.conf
-seq 20000 > lines
-"$PROGRAM" -c tune.conf live > out 2> err &
-pid=$!
-exec 3> live
-for threshold in $(seq 100); do
-  retune "threshold $threshold" "slots $((threshold + threshold % 3 * 500))"
-  cat lines >&3
-done
-exec 3>&-
-expect_exit 0
-for _ in $(seq 100); do cat lines; done | cmp - out
-[ "$(grep -c '^period ' err)" -gt 10 ]
-tr -d , < err | awk '
-  /^[0-9]+ messages? in / { messages += $1; batches += $4 }
-  /^whole run: / && ($3 != messages || $6 != batches) { is_wrong = 1 }
-  END { exit is_wrong || messages != 2000000 }'

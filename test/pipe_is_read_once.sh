@@ -1,5 +1,5 @@
 #!/bin/sh
-# Gives the built program, $PROGRAM, one pipe or file under several names.
+# A pipe is read once, however many of its names are given. A file is read once for each.
 . "$(dirname "$0")/helpers.sh"
 
 # This is larger than a pipe, and takes many reads.

@@ -1,5 +1,5 @@
 #!/bin/sh
-# Changes the slots of the built program, $PROGRAM, while its consumer is stalled.
+# A change of the slots applies at once and drops nothing, even while the consumer is stalled.
 . "$(dirname "$0")/helpers.sh"
 
 # Waits for a report with these slots, queued messages and posted messages.

@@ -1,6 +1,6 @@
 #!/bin/sh
-# Stalls the consumer of the built program, $PROGRAM, which a simulated standard output can't do.
-# No more than --slots messages may be posted then, and the report has to blame the credit.
+# While the consumer is stalled, no more than --slots messages may be posted, and the report has to
+# blame the credit. A simulated standard output can't stall.
 . "$(dirname "$0")/helpers.sh"
 
 # The consumer stalls on the wide line.
@@ -32,3 +32,11 @@ sleep 0.5
 cat <&3 > out
 expect_exit 143
 cat wide narrow | cmp - out
+
+# A consumer that keeps up with a flood isn't blamed for it.
+seq -f 'a%.0f' 1000000 > a
+"$PROGRAM" a > out 2> err
+awk '
+  /^period / { lasted = $(NF - 1) }
+  /^held for credit: / { held = $(NF - 1) }
+  END { exit !(held < lasted / 4) }' err

@@ -1,5 +1,5 @@
 #!/bin/sh
-# Checks that what the built program, $PROGRAM, says on standard error doesn't disturb its messages.
+# A notice on standard error never lands inside a message, and a stalled one holds no message up.
 . "$(dirname "$0")/helpers.sh"
 
 # The consumer is nearly always in the middle of one of these lines.
