@@ -2,16 +2,16 @@
 // relay_model.tests says what should have happened.
 import sim
 import ./batches { Settings }
-import ./helpers { expect_fresh_credit_reads, posted_batches }
+import ./helpers { posted_batches }
 import ./outbox { MessageQueue }
 import ./periods { CurrentPeriod, Period }
 import ./relay_harness {
-  Change, Delivered, Deliveries, Pause, Progress, Timeline, numbered, produce, producers, progress,
-  run_relay, slots,
+  Change, Delivered, Deliveries, Pause, Progress, Scenario, Timeline, Timings, durations, numbered,
+  produce, producers, run_relay, slots,
 }
 import ./relay_model {
-  expect_every_rule, expect_period, expect_prompt_deliveries, is_within_credit, lateness,
-  milliseconds, time_held,
+  expect_every_period, expect_every_rule, expect_prompt_deliveries, is_within_credit, lateness,
+  milliseconds, time_held, wait_micros,
 }
 import ./ring { RingBuffer }
 
@@ -26,51 +26,26 @@ test "the rules hold in whatever order the tasks run" {
   expect_every_rule(settings, pauses)
 }
 
-type FittingThreshold = Size where 1 <= it <= slots
-type Pauses = List<Pause> where it.size <= 20
-
-test "the rules hold for any tuning and timing" (
-  threshold: FittingThreshold,
-  max_wait: Pause,
-  delivery: Pause,
-  timings: [Pauses; producers],
-) {
-  settings = Settings { threshold, max_wait: max_wait.time, slots }
-  pauses = timings.map(own => own.map(pause => pause.time))
-  always(is_within_credit, () => run_relay(settings, pauses, delivery.time))
-  expect_every_rule(settings, pauses)
+test "the rules hold for any tuning and timing" (scenario: Scenario) {
+  always(is_within_credit, () => scenario.play())
+  expect_every_rule(scenario.settings(), durations(scenario.timings))
 }
 
-test "each batch is posted and delivered at the moment that it's due" (
-  threshold: FittingThreshold,
-  max_wait: Pause,
-  delivery: Pause,
-  timings: [Pauses; producers],
-) {
+test "each batch is posted and delivered at the moment that it's due" (scenario: Scenario) {
   sim.set_max_delay(0ms)
-  settings = Settings { threshold, max_wait: max_wait.time, slots }
-  run_relay(settings, timings.map(own => own.map(pause => pause.time)), delivery.time)
-  expect lateness(settings) == List.filled(posted_batches().size, 0s)
-  expect_prompt_deliveries(delivery.time)
+  scenario.play()
+  expect lateness(scenario.settings()) == List.filled(posted_batches().size, 0s)
+  expect_prompt_deliveries(scenario.delivery.time)
 }
 
-test "the report's times are those that the test noted for itself" (
-  threshold: FittingThreshold,
-  max_wait: Pause,
-  delivery: Pause,
-  timings: [Pauses; producers],
-) {
+test "the report's times are those that the test noted for itself" (scenario: Scenario) {
   sim.set_max_delay(0ms)
-  settings = Settings { threshold, max_wait: max_wait.time, slots }
-  run_relay(settings, timings.map(own => own.map(pause => pause.time)), delivery.time)
+  scenario.play()
   report = Timeline.reported.calls[0].args.report
-  expect report.contains("\nheld for credit: {milliseconds(time_held(settings).micros())}\n")
+  held = time_held(scenario.settings())
+  expect report.contains("\nheld for credit: {milliseconds(held.micros())}\n")
 
-  posted_at = Timeline.posted.calls.flat_map(call => List.filled(call.args.size, call.args.at))
-  waits = List.filled_by(
-    posted_at.size,
-    at => (posted_at[at] - Timeline.queued.calls[at].args.at).micros(),
-  )
+  waits = wait_micros()
   if waits.max() is some(longest) {
     average = milliseconds(waits.sum(), waits.size)
     expect report.contains("\nwaits: {average} on average, {milliseconds(longest)} at most\n")
@@ -78,39 +53,28 @@ test "the report's times are those that the test noted for itself" (
 }
 
 // Relays the messages while the settings change, and checks each period against its own.
-fn expect_every_period(pauses: [List<Duration>], delivery_time: Duration, changes: [Change]) {
-  var settings = Settings { threshold: 3, max_wait: 10ms, slots }, start = progress()
+fn check_changes(pauses: [List<Duration>], delivery_time: Duration, changes: [Change]) {
+  settings = Settings { threshold: 3, max_wait: 10ms, slots }
   always(
     is_within_credit,
     () => simulate(() => run_relay(settings, pauses, delivery_time, changes)),
   )
-  expect_fresh_credit_reads()
-  expect Delivered.all() == Outbox.add.calls.map(call => call.args.message)
-  expect Delivered.all().size == pauses.sum(own => own.size)
-
-  for at, call in Timeline.changed.calls {
-    expect_period(Timeline.reported.calls[at].args.report, settings, start, call.args.after)
-    settings = call.args.settings
-    start = call.args.after
-  }
-
-  last_report = Timeline.reported.calls[Timeline.changed.calls.size].args.report
-  expect_period(last_report, settings, start, progress())
+  expect_every_period(settings, pauses)
 }
 
 type Changes = List<Change> where it.size <= 8
 
 test "whenever the settings change, each batch is planned and counted by one period" (
   delivery: Pause,
-  timings: [Pauses; producers],
+  timings: Timings,
   changes: Changes,
 ) {
-  expect_every_period(timings.map(own => own.map(pause => pause.time)), delivery.time, changes)
+  check_changes(durations(timings), delivery.time, changes)
 }
 
 test "the periods add up in whatever order the tasks run" {
   pauses: List<List<Duration>> = [List.filled(9, 0s), [1ms, 0s, 9ms, 10ms], [10ms, 40ms]]
-  expect_every_period(pauses, delivery_time: 10ms, [
+  check_changes(pauses, delivery_time: 10ms, [
     Change { after: :short, threshold: 4, max_wait: :long, slots },
     Change { after: :medium, threshold: 1, max_wait: :long, slots },
     Change { after: :no_pause, threshold: 4, max_wait: :short, slots },
@@ -120,7 +84,7 @@ test "the periods add up in whatever order the tasks run" {
 
 test "the ring and the shares follow the slots in whatever order the tasks run" {
   pauses: List<List<Duration>> = [List.filled(20, 0s), [0s, 0s, 5ms, 10ms], List.filled(6, 0s)]
-  expect_every_period(pauses, delivery_time: 10ms, [
+  check_changes(pauses, delivery_time: 10ms, [
     Change { after: :short, threshold: 1, max_wait: :long, slots: 1 },
     Change { after: :medium, threshold: 8, max_wait: :short, slots: 8 },
     Change { after: :no_pause, threshold: 2, max_wait: :short, slots: 2 },

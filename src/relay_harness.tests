@@ -128,3 +128,27 @@ pub fn run_relay(
     Timeline.reported(periods.report_so_far())
   }
 }
+
+type FittingThreshold = Size where 1 <= it <= slots
+type Pauses = List<Pause> where it.size <= 20
+
+// The pause before each message of each producer.
+pub type Timings = [Pauses; producers]
+
+pub fn durations(timings: Timings) -> List<List<Duration>> {
+  timings.map(own => own.map(pause => pause.time))
+}
+
+// A run for a test to generate, whose settings don't change.
+pub data Scenario {
+  threshold: FittingThreshold,
+  max_wait: Pause,
+  delivery: Pause,
+  timings: Timings,
+}
+
+pub fn Scenario.settings(self) -> Settings {
+  Settings { threshold: @threshold, max_wait: @max_wait.time, slots }
+}
+
+pub fn Scenario.play(self) { run_relay(@settings(), durations(@timings), @delivery.time) }

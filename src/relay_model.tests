@@ -4,8 +4,19 @@ import ./batches { Settings }
 import ./helpers { expect_fresh_credit_reads, posted_batches }
 import ./outbox { Outbox }
 import ./periods { CurrentPeriod }
-import ./relay_harness { Delivered, Progress, Timeline, numbered, slots }
+import ./relay_harness { Delivered, Progress, Timeline, numbered, progress, slots }
 import ./ring { Ring }
+
+// Returns when each message was posted.
+fn post_times() -> List<MonotonicTime> {
+  Timeline.posted.calls.flat_map(call => List.filled(call.args.size, call.args.at))
+}
+
+// Returns how long each message waited, in microseconds.
+pub fn wait_micros() -> List<Int> {
+  posted_at = post_times()
+  List.filled_by(posted_at.size, at => (posted_at[at] - Timeline.queued.calls[at].args.at).micros())
+}
 
 // Returns how long after it was due each batch was posted. A batch is due once there's a threshold
 // of messages with slots for them, or once its first message is overdue and has a slot.
@@ -87,7 +98,7 @@ pub fn is_within_credit() -> Bool {
 
 // Expects that the consumer took each batch when it was posted, or else as soon as it was free.
 pub fn expect_prompt_deliveries(delivery_time: Duration) {
-  posted_at = Timeline.posted.calls.flat_map(call => List.filled(call.args.size, call.args.at))
+  posted_at = post_times()
   var free_at: MonotonicTime? = none, first = 0
   for call in Timeline.received.calls {
     expect call.args.at == max(posted_at[first], free_at else posted_at[first])
@@ -105,6 +116,7 @@ fn expect_no_early_flush(settings: Settings) {
   }
 }
 
+// Expects every rule of a run whose settings don't change.
 pub fn expect_every_rule(settings: Settings, pauses: [List<Duration>]) {
   expect_fresh_credit_reads()
   expect before Ring.post(batch) {
@@ -126,7 +138,7 @@ pub fn expect_every_rule(settings: Settings, pauses: [List<Duration>]) {
 }
 
 // Expects that this stretch went by the settings, and that the report counts just its posts.
-pub fn expect_period(report: Str, settings: Settings, start: Progress, end: Progress) {
+fn expect_period(report: Str, settings: Settings, start: Progress, end: Progress) {
   for call in Timeline.queued.calls[start.queued..end.queued] {
     expect call.args.own_ahead < settings.slots
   }
@@ -146,4 +158,21 @@ pub fn expect_period(report: Str, settings: Settings, start: Progress, end: Prog
   )
   expect report.contains("\nslots: {settings.slots}\n")
   expect report.ends_with("whole run: {totals(total, end.posts)}")
+}
+
+// Expects that every message came through, and that each period went by its own settings.
+pub fn expect_every_period(first: Settings, pauses: [List<Duration>]) {
+  expect_fresh_credit_reads()
+  expect Delivered.all() == Outbox.add.calls.map(call => call.args.message)
+  expect Delivered.all().size == pauses.sum(own => own.size)
+
+  var settings = first, start = Progress { queued: 0, posts: 0 }
+  for at, call in Timeline.changed.calls {
+    expect_period(Timeline.reported.calls[at].args.report, settings, start, call.args.after)
+    settings = call.args.settings
+    start = call.args.after
+  }
+
+  last_report = Timeline.reported.calls[Timeline.changed.calls.size].args.report
+  expect_period(last_report, settings, start, progress())
 }
