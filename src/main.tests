@@ -12,6 +12,21 @@ fn lines_from(output: Str, producer: Str) -> Text {
   output.lines().filter(line => line.starts_with(producer)).join(" ")
 }
 
+// Returns this many lines, as in "a0\na1\n".
+fn numbered_lines(producer: Str, count: Size) -> Text {
+  List.filled_by(count, number => "{producer}{number}\n").join("")
+}
+
+// Returns a run that has two messages queued, which won't be flushed for 59 seconds.
+fn start_with_backlog(inputs: Str) -> HostProcess {
+  process = start_command("--max-wait 1m {inputs}")
+  process.type_text("1\n2\nunfinished")
+  _ = tasks.sleep(1s)
+  process
+}
+
+// ---- Messages
+
 test "every input's lines come out once, in their own order" with scenarios {
   with_tool(() => {
     outcome = run_command("-t 2 -s 2 a - b", input: "c1\nc2\n")
@@ -20,56 +35,6 @@ test "every input's lines come out once, in their own order" with scenarios {
     expect lines_from(outcome.stdout, "b") == "b1 b2"
     expect lines_from(outcome.stdout, "c") == "c1 c2"
   })
-}
-
-test "a file is read once for each of its names" with scenarios {
-  with_tool(() => {
-    write_file("a.log", "up\n")
-    outcome = run_command("-t 3 -w 1h a.log ./a.log a.log")
-    expect outcome.exit_code == 0 and outcome.stdout == "up\nup\nup\n"
-    expect outcome.stderr.contains("whole run: 3 messages in 1 batch")
-  })
-}
-
-test "a message's bytes aren't changed" with scenarios {
-  with_tool(() => {
-    expect run_command("", input: "").stdout == ""
-    expect run_command("", input: "x\r\n\n\nx\nlast").stdout == "x\r\n\n\nx\nlast\n"
-
-    outcome = run_command("-w 0s", input: "x\r\n\r\n\ty \nx\r\n")
-    expect outcome.exit_code == 0 and outcome.stdout == "x\r\n\r\n\ty \nx\r\n"
-    expect outcome.stderr.contains("max-wait 0.0 ms")
-  })
-}
-
-test "lines come out whole from standard input, however many reads they take" with scenarios {
-  temperatures = List.filled_by(500, number => "temp={1000 + number}\n").join("")
-  (arguments, input, output_end, count) = each(
-    ("", temperatures + "load=7\n", "", 501),
-    ("-", "x".repeat(4095) + "\n" + "y".repeat(4097) + "\nz\n", "", 3),
-    ("", "16187\n\n16", "\n", 3),
-  )
-
-  with_tool(() => {
-    outcome = run_command(arguments, input)
-    expect outcome.exit_code == 0 and outcome.stdout == input + output_end
-    expect outcome.stderr.contains("whole run: {count} messages")
-  })
-}
-
-test "an old report is an input like any other if standard error leads elsewhere" with scenarios {
-  with_tool(() => {
-    write_file("a.log", "")
-    write_file("err.log", "held for credit: 0.0 ms\n")
-    outcome = run_command("a.log err.log")
-    expect outcome.exit_code == 0 and outcome.stdout == "held for credit: 0.0 ms\n"
-    expect outcome.stderr.contains("whole run: 1 message in 1 batch")
-  })
-}
-
-// Returns this many lines, as in "a0\na1\n".
-fn numbered_lines(producer: Str, count: Size) -> Text {
-  List.filled_by(count, number => "{producer}{number}\n").join("")
 }
 
 type LineCount = Size where it <= 30
@@ -101,6 +66,53 @@ test "with any options, every line comes out once and no batch is larger than --
   })
 }
 
+test "a message's bytes aren't changed" with scenarios {
+  with_tool(() => {
+    expect run_command("", input: "").stdout == ""
+    expect run_command("", input: "x\r\n\n\nx\nlast").stdout == "x\r\n\n\nx\nlast\n"
+
+    outcome = run_command("-w 0s", input: "x\r\n\r\n\ty \nx\r\n")
+    expect outcome.exit_code == 0 and outcome.stdout == "x\r\n\r\n\ty \nx\r\n"
+    expect outcome.stderr.contains("max-wait 0.0 ms")
+  })
+}
+
+test "lines come out whole from standard input, however many reads they take" with scenarios {
+  temperatures = List.filled_by(500, number => "temp={1000 + number}\n").join("")
+  (arguments, input, output_end, count) = each(
+    ("", temperatures + "load=7\n", "", 501),
+    ("-", "x".repeat(4095) + "\n" + "y".repeat(4097) + "\nz\n", "", 3),
+    ("", "16187\n\n16", "\n", 3),
+  )
+
+  with_tool(() => {
+    outcome = run_command(arguments, input)
+    expect outcome.exit_code == 0 and outcome.stdout == input + output_end
+    expect outcome.stderr.contains("whole run: {count} messages")
+  })
+}
+
+test "a file is read once for each of its names" with scenarios {
+  with_tool(() => {
+    write_file("a.log", "up\n")
+    outcome = run_command("-t 3 -w 1h a.log ./a.log a.log")
+    expect outcome.exit_code == 0 and outcome.stdout == "up\nup\nup\n"
+    expect outcome.stderr.contains("whole run: 3 messages in 1 batch")
+  })
+}
+
+test "an old report is an input like any other if standard error leads elsewhere" with scenarios {
+  with_tool(() => {
+    write_file("a.log", "")
+    write_file("err.log", "held for credit: 0.0 ms\n")
+    outcome = run_command("a.log err.log")
+    expect outcome.exit_code == 0 and outcome.stdout == "held for credit: 0.0 ms\n"
+    expect outcome.stderr.contains("whole run: 1 message in 1 batch")
+  })
+}
+
+// ---- Batches
+
 test "the defaults are 32 messages, 100ms and 256 slots" with scenarios {
   with_tool(() => {
     sim.set_max_delay(0ms)
@@ -123,15 +135,6 @@ test "the defaults are 32 messages, 100ms and 256 slots" with scenarios {
   })
 }
 
-test "one input can fill a batch as large as the ring" with scenarios {
-  with_tool(() => {
-    process = start_command("-t 1000 -s 1000 -w 1h")
-    process.type_text(numbered_lines("a", 1000))
-    _ = tasks.sleep(1s)
-    expect process.stdout() == numbered_lines("a", 1000)
-  })
-}
-
 test "the threshold and the wait decide when live input comes out" with scenarios {
   with_tool(() => {
     process = start_command("--threshold 3 --max-wait 1m")
@@ -151,56 +154,16 @@ test "the threshold and the wait decide when live input comes out" with scenario
   })
 }
 
-test "a run ends with a report of its batches" with scenarios {
+test "one input can fill a batch as large as the ring" with scenarios {
   with_tool(() => {
-    sim.set_max_delay(0ms)
-    expect run_command("") == CommandResult {
-      stderr: """
-        no batches were posted
-        period 1: threshold 32, max-wait 100.0 ms, lasted 0.0 ms
-        slots: 256
-        held for credit: 0.0 ms
-        queued now: 0
-        whole run: 0 messages in 0 batches
-
-        """,
-    }
-
-    expect run_command("-t 2 -s 2 a").stderr == """
-      3 messages in 2 batches, 1.5 on average
-      timed flushes: 1 short of messages, 0 short of credit
-      batches by size, as a share of the threshold (2):
-        under 25%    0
-        25-49%       0
-        50-74%       1
-        75-99%       0
-        100-199%     1
-        200% or more 0
-      period 1: threshold 2, max-wait 100.0 ms, lasted 100.0 ms
-      slots: 2
-      waits: 33.3 ms on average, 100.0 ms at most
-      held for credit: 0.0 ms
-      queued now: 0
-      whole run: 3 messages in 2 batches
-
-      """
+    process = start_command("-t 1000 -s 1000 -w 1h")
+    process.type_text(numbered_lines("a", 1000))
+    _ = tasks.sleep(1s)
+    expect process.stdout() == numbered_lines("a", 1000)
   })
 }
 
-table Figure   | arguments: Str    | input: Str        | shown: Str {
-  average_size | "-t 2 -s 2 -w 1s" | "a\nb\nc\nd\ne\n" | "5 messages in 3 batches, 1.7 on average"
-  tied_time    | "-t 1 -w 250us"   | "a\n"             | "max-wait 0.3 ms"
-  many_slots   | "-s 2000"         | ""                | "\nslots: 2000\n"
-}
-
-test "the report rounds its figures, and gives the slots without commas" with scenarios {
-  figure = each(Figure.all)
-  with_tool(() => {
-    outcome = run_command(figure.arguments, figure.input)
-    expect outcome.exit_code == 0 and outcome.stdout == figure.input
-    expect outcome.stderr.contains(figure.shown)
-  })
-}
+// ---- Failed inputs and output
 
 test "an input that can't be read doesn't stop the others" with scenarios {
   with_tool(() => {
@@ -240,18 +203,12 @@ test "a closed output ends the run, even while an input is open" with scenarios 
   })
 }
 
+// ---- Stop signals
+
 table Stop  | signal: unix.SignalKind | exit_code: Int {
   hangup    | :hup                    | 129
   interrupt | :int                    | 130
   terminate | :term                   | 143
-}
-
-// Returns a run that has two messages queued, which won't be flushed for 59 seconds.
-fn start_with_backlog(inputs: Str) -> HostProcess {
-  process = start_command("--max-wait 1m {inputs}")
-  process.type_text("1\n2\nunfinished")
-  _ = tasks.sleep(1s)
-  process
 }
 
 test "a signal stops the reading, and what was queued still goes out" with scenarios {
@@ -321,6 +278,59 @@ test "a signal doesn't hide messages that were lost in the drain" with scenarios
   })
 }
 
+// ---- The report
+
+test "a run ends with a report of its batches" with scenarios {
+  with_tool(() => {
+    sim.set_max_delay(0ms)
+    expect run_command("") == CommandResult {
+      stderr: """
+        no batches were posted
+        period 1: threshold 32, max-wait 100.0 ms, lasted 0.0 ms
+        slots: 256
+        held for credit: 0.0 ms
+        queued now: 0
+        whole run: 0 messages in 0 batches
+
+        """,
+    }
+
+    expect run_command("-t 2 -s 2 a").stderr == """
+      3 messages in 2 batches, 1.5 on average
+      timed flushes: 1 short of messages, 0 short of credit
+      batches by size, as a share of the threshold (2):
+        under 25%    0
+        25-49%       0
+        50-74%       1
+        75-99%       0
+        100-199%     1
+        200% or more 0
+      period 1: threshold 2, max-wait 100.0 ms, lasted 100.0 ms
+      slots: 2
+      waits: 33.3 ms on average, 100.0 ms at most
+      held for credit: 0.0 ms
+      queued now: 0
+      whole run: 3 messages in 2 batches
+
+      """
+  })
+}
+
+table Figure   | arguments: Str    | input: Str        | shown: Str {
+  average_size | "-t 2 -s 2 -w 1s" | "a\nb\nc\nd\ne\n" | "5 messages in 3 batches, 1.7 on average"
+  tied_time    | "-t 1 -w 250us"   | "a\n"             | "max-wait 0.3 ms"
+  many_slots   | "-s 2000"         | ""                | "\nslots: 2000\n"
+}
+
+test "the report rounds its figures, and gives the slots without commas" with scenarios {
+  figure = each(Figure.all)
+  with_tool(() => {
+    outcome = run_command(figure.arguments, figure.input)
+    expect outcome.exit_code == 0 and outcome.stdout == figure.input
+    expect outcome.stderr.contains(figure.shown)
+  })
+}
+
 test "SIGUSR1 prints the report so far, and the run goes on" with scenarios {
   with_tool(() => {
     process = start_command("--threshold 2")
@@ -340,6 +350,8 @@ test "SIGUSR1 prints the report so far, and the run goes on" with scenarios {
     expect process.stderr().contains("3 messages in 2 batches")
   })
 }
+
+// ---- The options and the settings file at the start
 
 table Mistake   | arguments: Str | complaint: Str {
   no_threshold  | "-t 0"         | "--threshold must be at least 1"
@@ -429,6 +441,8 @@ test "a bad settings file is refused before any input is read" with scenarios {
   })
 }
 
+// ---- Changes in mid-run
+
 // Returns a run whose three messages have been queued for two seconds.
 fn start_tunable(options: Str) -> HostProcess {
   sim.set_max_delay(0ms)
@@ -504,6 +518,17 @@ test "a change can hurry the last batch out after a stop signal" with scenarios 
   })
 }
 
+test "fewer slots apply to what's queued, even after a stop signal" with scenarios {
+  with_tool(() => {
+    process = start_tunable("-w 1h")
+    process.signal(:term)
+    expect process.wait_for_exit(1m) is none
+    _ = retune(process, "slots 1\nthreshold 1")
+    expect process.exit_code() == 143 and process.stdout() == "1\n2\n3\n"
+    expect process.stderr().ends_with("whole run: 3 messages in 3 batches\n")
+  })
+}
+
 test "a setting that's no longer in the file goes back to its option" with scenarios {
   with_tool(() => {
     process = start_tunable("-w 1h")
@@ -511,6 +536,19 @@ test "a setting that's no longer in the file goes back to its option" with scena
     expect retune(process, "threshold 8").contains("period 2: threshold 9, max-wait 60000.0 ms")
     expect retune(process, "").contains("period 3: threshold 8, max-wait 3600000.0 ms")
     expect retune(process, "threshold 7").contains("period 4: threshold 32, max-wait 3600000.0 ms")
+  })
+}
+
+test "a change of the slots alone starts a period, and omitting them restores the option"
+    with scenarios {
+  with_tool(() => {
+    process = start_tunable("-w 1h -s 100")
+    expect retune(process, "slots 100") == "settings unchanged\n"
+    expect retune(process, "slots 1024").contains("\nslots: 100\n")
+    expect retune(process, "")
+      .contains("period 2: threshold 32, max-wait 3600000.0 ms, lasted 1.0 ms\nslots: 1024\n")
+
+    expect retune(process, "slots 32").contains("\nslots: 100\n")
   })
 }
 
@@ -530,19 +568,6 @@ test "a bad or unchanged file leaves the period as it was" with scenarios {
   })
 }
 
-test "a change of the slots alone starts a period, and omitting them restores the option"
-    with scenarios {
-  with_tool(() => {
-    process = start_tunable("-w 1h -s 100")
-    expect retune(process, "slots 100") == "settings unchanged\n"
-    expect retune(process, "slots 1024").contains("\nslots: 100\n")
-    expect retune(process, "")
-      .contains("period 2: threshold 32, max-wait 3600000.0 ms, lasted 1.0 ms\nslots: 1024\n")
-
-    expect retune(process, "slots 32").contains("\nslots: 100\n")
-  })
-}
-
 test "a reading is checked by itself, and a bad one changes none of the three" with scenarios {
   bad = each("threshold 300", "slots 8", "threshold 1\nslots 2\nmax-wait 0s\nnonsense")
   with_tool(() => {
@@ -551,17 +576,6 @@ test "a reading is checked by itself, and a bad one changes none of the three" w
     _ = retune(process, good)
     expect retune(process, bad).starts_with("credit-ring: \"tune.conf\": line ")
     expect retune(process, good) == "settings unchanged\n" and process.stdout() == ""
-  })
-}
-
-test "fewer slots apply to what's queued, even after a stop signal" with scenarios {
-  with_tool(() => {
-    process = start_tunable("-w 1h")
-    process.signal(:term)
-    expect process.wait_for_exit(1m) is none
-    _ = retune(process, "slots 1\nthreshold 1")
-    expect process.exit_code() == 143 and process.stdout() == "1\n2\n3\n"
-    expect process.stderr().ends_with("whole run: 3 messages in 3 batches\n")
   })
 }
 
