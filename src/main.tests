@@ -3,6 +3,7 @@ import sim
 import tasks
 import unix
 import server/scenarios { CommandResult, HostProcess, run_command, start_command, write_file }
+import ./bad_files { BadFile, fallback }
 
 fn with_tool(scene: fn()) {
   scenarios.run(main, autostart: false, files: [("a", "a1\na2\na3\n"), ("b", "b1\nb2\n")], scene)
@@ -165,31 +166,24 @@ test "one input can fill a batch as large as the ring" with scenarios {
 
 // ---- Failed inputs and output
 
-test "an input that can't be read doesn't stop the others" with scenarios {
-  with_tool(() => {
-    outcome = run_command("missing b")
-    expect outcome.exit_code == 1 and outcome.stdout == "b1\nb2\n"
-    expect outcome.stderr.starts_with("credit-ring: \"missing\": no such file or folder\n")
-  })
+table Unreadable | arguments: Str           | output: Str | complaint: Str {
+  missing        | "missing b"              | "b1\nb2\n"  | `"missing": no such file or folder`
+  after_stdin    | "-c tune.conf - missing" | "a\n"       | `"missing": no such file or folder`
+  folder         | "logs a.log"             | "a1\na2\n"  | `"logs": it's a folder`
+  folder_last    | "a.log logs"             | "a1\na2\n"  | `"logs": it's a folder`
 }
 
-test "a run with an input that can't be read still ends with its report" with scenarios {
+test "an input that can't be read fails the run, but not the others or the report" with scenarios {
+  row = each(Unreadable.all)
   with_tool(() => {
     write_file("tune.conf", "slots 128\n")
-    outcome = run_command("-c tune.conf - missing", input: "a\n")
-    expect outcome.exit_code == 1 and outcome.stdout == "a\n"
-    expect outcome.stderr.contains("whole run: 1 message in 1 batch")
-  })
-}
-
-test "an input that opens but can't be read fails the run, wherever it's listed" with scenarios {
-  arguments = each("logs a.log", "a.log logs")
-  with_tool(() => {
     write_file("logs/x.log", "x\n")
     write_file("a.log", "a1\na2\n")
-    outcome = run_command(arguments)
-    expect outcome.exit_code == 1 and outcome.stdout == "a1\na2\n"
-    expect outcome.stderr.starts_with("credit-ring: \"logs\": it's a folder\n")
+    outcome = run_command(row.arguments, input: "a\n")
+    expect outcome.exit_code == 1 and outcome.stdout == row.output
+    expect outcome.stderr.starts_with("credit-ring: {row.complaint}\n")
+    messages = row.output.lines().size.with_noun("message", "messages")
+    expect outcome.stderr.ends_with("whole run: {messages} in 1 batch\n")
   })
 }
 
@@ -320,11 +314,13 @@ table Figure   | arguments: Str    | input: Str        | shown: Str {
   average_size | "-t 2 -s 2 -w 1s" | "a\nb\nc\nd\ne\n" | "5 messages in 3 batches, 1.7 on average"
   tied_time    | "-t 1 -w 250us"   | "a\n"             | "max-wait 0.3 ms"
   many_slots   | "-s 2000"         | ""                | "\nslots: 2000\n"
+  file_slots   | "-c tune.conf"    | "a\n"             | "\nslots: 64\n"
 }
 
-test "the report rounds its figures, and gives the slots without commas" with scenarios {
+test "the report rounds its figures, and gives the slots in force without commas" with scenarios {
   figure = each(Figure.all)
   with_tool(() => {
+    write_file("tune.conf", "slots 64\nthreshold 8\n")
     outcome = run_command(figure.arguments, figure.input)
     expect outcome.exit_code == 0 and outcome.stdout == figure.input
     expect outcome.stderr.contains(figure.shown)
@@ -407,38 +403,36 @@ test "the file's slots outrank the option, for the ring and for the queue" with 
     smaller = run_command("-w 1h -c tune.conf", input: "a\nb\nc\n")
     expect smaller.exit_code == 0 and smaller.stdout == "a\nb\nc\n"
     expect smaller.stderr.contains("whole run: 3 messages in 3 batches")
-
-    write_file("tune.conf", "slots 64\nthreshold 8\n")
-    reported = run_command("-c tune.conf", input: "a\n")
-    expect reported.exit_code == 0 and reported.stdout == "a\n"
-    expect reported.stderr.contains("\nslots: 64\n")
   })
 }
 
-table BadStart | arguments: Str           | contents: Str                          | complaint: Str {
-  above_slots  | "-t 4 -s 8 -c tune.conf" | "max-wait 5ms\nthreshold 9\n"          | "\"tune.conf\": line 2: "
-  repeated     | "-c tune.conf"           | "threshold 8\n# again\nthreshold 8\nmax-wait 10\n" | "\"tune.conf\": line 3: "
-  other_name   | "-c tune.conf"           | "credit 64\nthreshold 8\n"             | "\"tune.conf\": line 1: expected threshold VALUE, max-wait VALUE or slots VALUE"
-  few_slots    | "-c tune.conf"           | "# small\nslots 16\n"                  | "\"tune.conf\": line 2: slots is below --threshold"
-  above_own    | "-c tune.conf"           | "threshold 9\nmax-wait 5ms\nslots 8\n" | "\"tune.conf\": line 1: "
-  no_slots     | "-c tune.conf"           | "threshold 300\n\nslots 0\n"           | "\"tune.conf\": line 3: "
-  slots_twice  | "-c tune.conf"           | "slots 64\nslots 64\n"                 | "\"tune.conf\": line 2: "
-  windows      | "-c tune.conf"           | "# night\r\nthreshold 8\r\n"           | "line 2: it ends with a carriage return"
-  high_option  | "-t 300 -c tune.conf"    | "slots 512\n"                          | "--threshold is above --slots"
-  missing      | "-c missing.conf a"      | ""                                     | "\"missing.conf\": no such file"
-  folder       | "-c folder"              | ""                                     | "\"folder\": it isn't a regular file"
-  bad_options  | "-s 8 -c tune.conf"      | "threshold 4\n"                        | "--threshold is above --slots"
-}
-
-test "a bad settings file is refused before any input is read" with scenarios {
-  bad = each(BadStart.all)
+// Expects that the run ends before any input is read, with one line that has the complaint.
+fn expect_refusal(arguments: Str, contents: Str, complaint: Str) {
   with_tool(() => {
-    write_file("tune.conf", bad.contents)
+    write_file("tune.conf", contents)
     write_file("folder/file", "")
-    outcome = run_command(bad.arguments, input: "a\n")
+    outcome = run_command(arguments, input: "a\n")
     expect outcome.exit_code == 2 and outcome.stdout == ""
-    expect outcome.stderr.contains(bad.complaint) and outcome.stderr.lines().size == 1
+    expect outcome.stderr.contains(complaint) and outcome.stderr.lines().size == 1
   })
+}
+
+test "a settings file with a wrong line is refused at the start, by that line" with scenarios {
+  bad = each(BadFile.all)
+  complaint = "\"tune.conf\": line {bad.number}: {bad.mistake.message}"
+  expect_refusal("-s {fallback.slots} -c tune.conf", bad.contents, complaint)
+}
+
+table BadStart | arguments: Str        | contents: Str   | complaint: Str {
+  missing      | "-c missing.conf a"   | ""              | `"missing.conf": no such file`
+  folder       | "-c folder"           | ""              | `"folder": it isn't a regular file`
+  high_option  | "-t 300 -c tune.conf" | "slots 512\n"   | "--threshold is above --slots"
+  low_option   | "-s 8 -c tune.conf"   | "threshold 4\n" | "--threshold is above --slots"
+}
+
+test "the settings file has to be readable, and the options valid without it" with scenarios {
+  bad = each(BadStart.all)
+  expect_refusal(bad.arguments, bad.contents, bad.complaint)
 }
 
 // ---- Changes in mid-run

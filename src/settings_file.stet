@@ -5,7 +5,7 @@ import system
 import ./batches { MaxWait, Settings, Slots, Threshold }
 import ./notices { command_name }
 
-table Mistake     | message: LogLine {
+pub table Mistake | message: LogLine {
   unknown_line    | "expected threshold VALUE, max-wait VALUE or slots VALUE"
   repeated        | "this setting is given twice"
   carriage_return | "it ends with a carriage return"

@@ -1,4 +1,4 @@
-const fallback = Settings { threshold: 32, max_wait: 100ms, slots: 64 }
+import ./bad_files { BadFile, fallback }
 
 fn parsed(contents: [u8]) -> Settings { parse("tune.conf", contents, fallback) }
 
@@ -33,36 +33,6 @@ test "the threshold is checked against the same file's slots, in either order" {
   expect parsed(contents) == Settings { ..fallback, threshold: size, slots: size }
 }
 
-table BadFile     | contents: Str                          | number: Int | mistake: Mistake {
-  other_name      | "credit 64\nthreshold 8"               | 1           | :unknown_line
-  capital         | "\nThreshold 8"                        | 2           | :unknown_line
-  equals          | "threshold=8"                          | 1           | :unknown_line
-  form_feed       | "threshold\u{c}8"                      | 1           | :unknown_line
-  byte_order_mark | "\u{feff}threshold 8"                  | 1           | :unknown_line
-  windows         | "threshold 8\r\n"                      | 1           | :carriage_return
-  threshold_twice | "threshold 8\n# again\nthreshold 8\nx" | 3           | :repeated
-  wait_twice      | "max-wait 1s\nmax-wait 2s"             | 2           | :repeated
-  no_threshold    | "threshold"                            | 1           | :bad_threshold
-  zero            | "threshold 0"                          | 1           | :bad_threshold
-  huge            | "threshold 99999999999999999999"       | 1           | :bad_threshold
-  comment_after   | "threshold 8 # eight"                  | 1           | :bad_threshold
-  two_settings    | "threshold 8 --max-wait 1s"            | 1           | :bad_threshold
-  no_wait         | "max-wait "                            | 1           | :bad_wait
-  no_unit         | "max-wait 10"                          | 1           | :bad_wait
-  negative        | "max-wait -1s"                         | 1           | :bad_wait
-  too_fine        | "max-wait 1ns"                         | 1           | :bad_wait
-  slots_twice     | "slots 64\nslots 64"                   | 2           | :repeated
-  no_slots        | "slots"                                | 1           | :bad_slots
-  zero_slots      | "slots 0"                              | 1           | :bad_slots
-  with_commas     | "slots 1,024"                          | 1           | :bad_slots
-  above_fallback  | "threshold 65\nmax-wait 1s"            | 1           | :above_slots
-  above_later     | "threshold 9\nslots 8"                 | 1           | :above_slots
-  above_earlier   | "slots 8\n\nthreshold 9\n#"            | 3           | :above_slots
-  below_fallback  | "#\nslots 31\nmax-wait 1s"             | 2           | :below_threshold
-  above_and_wrong | "threshold 65\nnonsense"               | 2           | :unknown_line
-  below_and_wrong | "slots 8\nmax-wait 10"                 | 2           | :bad_wait
-}
-
 test "a bad file is refused at the first line that's wrong in itself, or else for its threshold" {
   bad = each(BadFile.all)
   expect parsed(bad.contents) fails WrongLine {
@@ -70,6 +40,13 @@ test "a bad file is refused at the first line that's wrong in itself, or else fo
     number: bad.number,
     mistake: bad.mistake,
   }
+}
+
+test "an error says what's wrong with its line" {
+  expect "{Mistake.unknown_line.message}"
+    == "expected threshold VALUE, max-wait VALUE or slots VALUE"
+  expect "{Mistake.carriage_return.message}" == "it ends with a carriage return"
+  expect "{Mistake.below_threshold.message}".starts_with("slots is below --threshold")
 }
 
 test "any bytes as a value give valid settings, or an error on one of their lines" (
