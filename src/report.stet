@@ -54,8 +54,8 @@ fn batch_lines(tally: Tally, threshold: Threshold) -> List<Text> {
 pub fn Report.text(self) -> Text {
   var lines = batch_lines(@tally, @settings.threshold)
   lines.push(
-    "period {@period}: threshold {@settings.threshold}, max-wait {milliseconds(@settings.max_wait)}, "
-      + "lasted {milliseconds(@lasted)}"
+    "period {@period}: threshold {@settings.threshold}, "
+      + "max-wait {milliseconds(@settings.max_wait)}, lasted {milliseconds(@lasted)}"
   )
   lines.push("slots: {@settings.slots}")
 

@@ -43,7 +43,8 @@ def check(name, flags, offset, change):
     output, expected = first + rest, as_messages(CONTENTS[offset:])
     case = f"{name}, flags {flags}, offset {offset}, change '{change}': {errors[:80]}"
     if size < len(CONTENTS):
-        assert run.returncode == 1 and re.match(rb"credit-ring: .*: the file got shorter", errors), case
+        assert run.returncode == 1, case
+        assert re.match(rb"credit-ring: .*: the file got shorter", errors), case
         assert expected.startswith(output) and output.endswith(b"\n"), case
     else:
         assert run.returncode == 0 and output == expected, case
